@@ -1,0 +1,14 @@
+# Notes
+
+## Open questions
+- **Is the supply of a piece limited?** SPEC.md doesn't say. A piece may be used any number of times, unless the puzzle gives a count. A count means exactly that many copies, and not "at most". A counted piece may cover a fixed number other than zero, since the copies then still add up to a known total.
+- **Which moduli are "small primes"?** The primes up to 32 are tried, and so are their powers, since some classic proofs (T tetrominoes on a 10 by 10 board) only work modulo 8. A proof that just counts squares uses whatever modulus the pieces' sizes give.
+- **Is a search that runs out of possibilities a proof?** It isn't one that readers can check, so the answer is "unknown", as SPEC.md says. The text adds that the search finished and found nothing.
+
+## Rules that must always hold
+1. If I'm told that my board can't be tiled, it really can't.
+2. A printed numbering holds for every legal placement, with every turn and flip that I allowed.
+3. A printed tiling covers each square exactly once, with my pieces, moved only as I allowed and in the numbers that I gave.
+4. If neither a proof nor a tiling is found, I'm told that the answer is unknown.
+5. If a numbering exists, in fractions or in one of the moduli tried, I get a proof.
+6. The puzzle that's answered is the one that I drew. A mistake in my file is reported, and never guessed at.
