@@ -1,0 +1,23 @@
+// What a puzzle is: a board, and the pieces that should cover it.
+
+// A row and a column. Rows count downward.
+pub type Square = (Int, Int)
+
+// What may be done to a piece, besides sliding it.
+pub table Moves   | description: Str {
+  turns_and_flips | "may be turned and flipped"
+  turns           | "may be turned but not flipped"
+  fixed           | "may not be turned or flipped"
+}
+
+pub type Shape = List<Square> where it.size > 0
+pub type Copies = Int where it >= 1
+
+pub data Piece {
+  name: Text,
+  shape: Shape,
+  moves: Moves = :turns_and_flips,
+  copies: Copies? = none,  // A tiling uses exactly this many, or any number if it's none.
+}
+
+pub data Puzzle { board: Set<Square>, pieces: List<Piece> }
