@@ -1,0 +1,80 @@
+// Small generated puzzles, and a slow, obvious model of their rules that shares no code with the
+// program. The model turns and flips a piece as a picture, and slides it over the board.
+import ./puzzle { Moves, Piece, Puzzle, Square }
+import ./reader
+
+pub type FewCopies = Int where 1 <= it <= 3
+pub type Drawing = Int where 1 <= it < 64  // The bits are two rows of three squares.
+pub data SmallPiece { drawing: Drawing, moves: Moves, copies: FewCopies? }
+
+// A board of up to three rows of four squares, and one or two pieces.
+pub data SmallPuzzle { holes: [Hole?; 5], first: SmallPiece, second: SmallPiece? }
+pub type Hole = Int where 0 <= it < 12
+
+fn SmallPiece.text(self, name: Str) -> Text {
+  var text = "piece {name}"
+  if @copies is some(count) { text.add(" x{count}") }
+  text.add(match @moves {
+    :turns_and_flips => ""
+    :turns => " no-flips"
+    :fixed => " fixed"
+  })
+
+  for at in 0..6 {
+    if at % 3 == 0 { text.add("\n") }
+    text.add(if ((@drawing >> at) & 1) == 1 { "#" } else { "." })
+  }
+
+  text + "\n"
+}
+
+pub fn SmallPuzzle.text(self) -> Text {
+  var text = "board"
+  for at in 0..12 {
+    if at % 4 == 0 { text.add("\n") }
+    text.add(if @holes.any(hole => hole == at) { "." } else { "#" })
+  }
+
+  text.add("\n" + @first.text("A"))
+  if @second is some(piece) { text.add(piece.text("B")) }
+  text
+}
+
+pub fn SmallPuzzle.puzzle(self) -> Puzzle { reader.read(@text()) }
+
+// Returns the heading and drawing of a full rectangular board.
+pub fn rectangle(rows: Size, columns: Size) -> Text {
+  "board\n" + ("#".repeat(columns) + "\n").repeat(rows)
+}
+
+fn pictures(piece: Piece) -> List<List<Square>> {
+  var found: List<List<Square>> = [piece.shape]
+  if piece.moves == :fixed { return found }
+  for turn in 0..3 {
+    found.push(found[turn].map(((row, column)) => (9 - column, row)))
+  }
+
+  if piece.moves == :turns { return found }
+  for turn in 0..4 {
+    found.push(found[turn].map(((row, column)) => (column, row)))
+  }
+
+  found
+}
+
+// Returns each set of squares that a piece can cover, sorted. Neither the piece nor the board may
+// be more than 10 squares across.
+pub fn ways_to_lie(puzzle: Puzzle, piece: Piece) -> List<List<Square>> {
+  var ways = Set<List<Square>>()
+  for picture in pictures(piece) {
+    for down in -9..=9 {
+      for across in -9..=9 {
+        if picture.all(((row, column)) => puzzle.board.has((row + down, column + across))) {
+          ways.add(picture.map(((row, column)) => (row + down, column + across)).sorted())
+        }
+      }
+    }
+  }
+
+  ways.keys().sorted()
+}
