@@ -1,0 +1,54 @@
+// What counts as a tiling, and the check that each one passes before it's printed.
+import ./placements { Placement, is_legal, squares_under }
+import ./puzzle { Puzzle, Square }
+
+// Lists a square once for each piece that lies on it.
+pub spec fn all_covered(puzzle: Puzzle, tiles: [Placement]) -> [Square] {
+  tiles.flat_map(tile => squares_under(puzzle, tile))
+}
+
+pub spec fn is_tiling(puzzle: Puzzle, tiles: [Placement]) -> Bool {
+  (every tile in tiles { is_legal(puzzle, tile) })
+    and (every square in puzzle.board { all_covered(puzzle, tiles).count_of(square) == 1 })
+    and (every index, piece in puzzle.pieces {
+      if piece.copies is some(copies) { tiles.count(tile => tile.piece == index) == copies }
+    })
+}
+
+pub fn check(puzzle: Puzzle, tiles: [Placement]) -> Bool {
+  claim result == is_tiling(puzzle, tiles)
+
+  tiles.all(tile => tile.fits(puzzle))
+    and covers_once(puzzle, tiles)
+    and counts_match(puzzle, tiles)
+}
+
+fn covers_once(puzzle: Puzzle, tiles: [Placement]) -> Bool {
+  proved require every tile in tiles { tile.piece < puzzle.pieces.size }
+  claim result == every square in puzzle.board { all_covered(puzzle, tiles).count_of(square) == 1 }
+
+  var layers = Map<Square, Int>()
+  squares = tiles.flat_map(tile => tile.squares(puzzle))
+  prove squares == all_covered(puzzle, tiles)
+  for at, square in squares {
+    invariant every other: Square { (layers.get(other) else 0) == squares[..at].count_of(other) }
+
+    layers.increment(square)
+  }
+
+  puzzle.board.all(square => layers.get(square) == 1)
+}
+
+fn counts_match(puzzle: Puzzle, tiles: [Placement]) -> Bool {
+  claim result == every index, piece in puzzle.pieces {
+    if piece.copies is some(copies) { tiles.count(tile => tile.piece == index) == copies }
+  }
+
+  for index, piece in puzzle.pieces {
+    if piece.copies is some(copies) and tiles.count(tile => tile.piece == index) != copies {
+      return false
+    }
+  }
+
+  true
+}
