@@ -1,0 +1,133 @@
+// A numbering of the board's squares, and the check that it rules out every tiling.
+part proofs/numbering
+
+import big { Integer }
+import ./placements { Placement, is_legal, squares_under }
+import ./puzzle { Puzzle, Square }
+import ./tiling { all_covered, is_tiling }
+
+pub type Modulus = Int where it >= 2
+
+pub data Numbering {
+  weights: Map<Square, Integer>,
+  // What each piece covers, wherever it lies. Only a piece with a count may cover more or less than
+  // zero.
+  shares: List<Integer>,
+  modulus: Modulus?,  // The arithmetic is exact if this is none.
+}
+
+pub spec fn weight(numbering: Numbering, square: Square) -> Int {
+  if numbering.weights.get(square) is some(number) { number.value() } else { 0 }
+}
+
+pub spec fn share(numbering: Numbering, piece: Int) -> Int {
+  if numbering.shares.get(piece) is some(number) { number.value() } else { 0 }
+}
+
+pub spec fn sum_over(numbering: Numbering, squares: [Square]) -> Int {
+  squares.sum(square => weight(numbering, square))
+}
+
+// What the copies of the first `pieces` pieces add up to, leaving out those with no count.
+pub spec fn counted_shares(puzzle: Puzzle, numbering: Numbering, pieces: Int) -> Int {
+  if pieces <= 0 { return 0 }
+  copies = puzzle.pieces.get(pieces - 1)?.copies else 0
+  counted_shares(puzzle, numbering, pieces - 1) + copies * share(numbering, pieces - 1)
+}
+
+pub spec fn is_nil(modulus: Modulus?, number: Int) -> Bool {
+  if modulus is some(divisor) { number.floor_mod(divisor) == 0 } else { number == 0 }
+}
+
+pub spec fn covers_its_share(puzzle: Puzzle, numbering: Numbering, placement: Placement) -> Bool {
+  covered = sum_over(numbering, squares_under(puzzle, placement))
+  is_nil(numbering.modulus, covered - share(numbering, placement.piece))
+}
+
+// This is the argument that a reader is asked to check.
+pub spec fn is_proof(puzzle: Puzzle, numbering: Numbering) -> Bool {
+  total = sum_over(numbering, puzzle.board.keys())
+  numbering.shares.size == puzzle.pieces.size
+    and (every square in puzzle.board { numbering.weights.has(square) })
+    and (every index, piece in puzzle.pieces {
+      if piece.copies is none { share(numbering, index) == 0 }
+    })
+    and (every placement: Placement {
+      if is_legal(puzzle, placement) { covers_its_share(puzzle, numbering, placement) }
+    })
+    and not is_nil(numbering.modulus, total - counted_shares(puzzle, numbering, puzzle.pieces.size))
+}
+
+pub proof fn rules_out_tilings(puzzle: Puzzle, numbering: Numbering, tiles: [Placement]) {
+  require is_proof(puzzle, numbering)
+  claim not is_tiling(puzzle, tiles)
+
+  if is_tiling(puzzle, tiles) {
+    tiles_add_up(puzzle, numbering, tiles)
+    tiling_covers_total(puzzle, numbering, tiles)
+    shares_by_piece(puzzle, numbering, tiles, puzzle.pieces.size)
+  }
+}
+
+pub fn Numbering.sum(self, squares: [Square]) -> Integer {
+  claim result.value() == sum_over(self, squares)
+
+  var total = Integer.from_int(0)
+  for at, square in squares {
+    invariant total.value() == sum_over(self, squares[..at])
+
+    total = total.add(@weights.get(square) else panic("every square has a number"))
+  }
+
+  total
+}
+
+// Returns what all the pieces of any tiling would cover between them.
+pub fn Numbering.pieces_total(self, puzzle: Puzzle) -> Integer {
+  require @shares.size == puzzle.pieces.size
+  claim result.value() == counted_shares(puzzle, self, puzzle.pieces.size)
+
+  var total = Integer.from_int(0)
+  for index, piece in puzzle.pieces {
+    invariant total.value() == counted_shares(puzzle, self, index)
+
+    if piece.copies is some(copies) { total = total.add(@shares[index].mul_int(copies)) }
+  }
+
+  total
+}
+
+// Returns the remainder by the modulus, or the number itself if the arithmetic is exact.
+pub fn Numbering.reduce(self, number: Integer) -> Integer {
+  claim result.value()
+    == if @modulus is some(divisor) { number.value().floor_mod(divisor) } else { number.value() }
+
+  divisor = @modulus else return number
+  (number.div_rem_floor(Integer.from_int(divisor)) else panic("a modulus isn't zero")).remainder
+}
+
+fn Numbering.holds_for(self, puzzle: Puzzle, placement: Placement) -> Bool {
+  require placement.piece < @shares.size
+  claim result == covers_its_share(puzzle, self, placement)
+
+  @reduce(@sum(placement.squares(puzzle)).sub(@shares[placement.piece])).is_zero()
+}
+
+pub fn Numbering.check(self, puzzle: Puzzle) -> Bool {
+  claim result == is_proof(puzzle, self)
+
+  if @shares.size != puzzle.pieces.size { return false }
+  if not puzzle.board.all(square => @weights.has(square)) { return false }
+  for index, piece in puzzle.pieces {
+    if piece.copies is none and not @shares[index].is_zero() { return false }
+  }
+
+  legal = placements.all_legal(puzzle)
+  for at, placement in legal {
+    invariant every done in legal[..at] { covers_its_share(puzzle, self, done) }
+
+    if not @holds_for(puzzle, placement) { return false }
+  }
+
+  not @reduce(@sum(puzzle.board.keys()).sub(@pieces_total(puzzle))).is_zero()
+}

@@ -1,0 +1,49 @@
+import ./model { rectangle }
+import ./reader
+
+// Checks a numbering whose weights are given in reading order.
+fn proves(text: Str, weights: [Int], shares: [Int], modulus: Modulus? = none) -> Bool {
+  puzzle = reader.read(text)
+  var numbering = Numbering {
+    weights: Map(),
+    shares: shares.map(n => Integer.from_int(n)),
+    modulus,
+  }
+
+  for at, number in weights {
+    numbering.weights[puzzle.board.key_at(at)] = Integer.from_int(number)
+  }
+
+  numbering.check(puzzle)
+}
+
+const tee = "board\n###\n.#.\n"
+
+expect proves(tee + "piece domino\n##", [1, -1, 1, 1], [0])
+expect proves(rectangle(1, 3) + "piece domino\n##", [1, 1, 1], [0], modulus: 2)
+expect proves(rectangle(1, 4) + "piece domino x1\n##", [1, 1, 1, 1], [2])
+
+test "a numbering has to hold for the turns that are allowed" {
+  expect proves(tee + "piece domino fixed\n##", [0, 0, 0, 1], [0])
+  expect not proves(tee + "piece domino\n##", [0, 0, 0, 1], [0])
+}
+
+test "a numbering has to hold for the flips that are allowed" {
+  board = "board\n##.\n.##\n"
+  expect proves(board + "piece S no-flips\n.##\n##.", [1, 0, 0, 0], [0])
+  expect not proves(board + "piece S\n.##\n##.", [1, 0, 0, 0], [0])
+}
+
+test "the board's total has to differ from the pieces'" {
+  expect not proves(tee + "piece domino\n##", [1, 1, 1, 1], [0], modulus: 2)
+  expect not proves(rectangle(1, 4) + "piece domino x2\n##", [1, 1, 1, 1], [2])
+}
+
+test "a piece with no count has to cover zero" {
+  expect not proves(rectangle(1, 4) + "piece domino\n##", [1, 1, 1, 1], [2])
+}
+
+test "every square and every piece needs a number" {
+  expect not proves(tee + "piece domino\n##", [1, -1, 1], [0])
+  expect not proves(tee + "piece domino\n##", [1, -1, 1, 1], [])
+}

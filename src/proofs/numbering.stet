@@ -1,0 +1,75 @@
+// Why a numbering rules out a tiling: add up the board once by squares and once by pieces.
+part of numbering
+
+spec fn tile_shares(numbering: Numbering, tiles: [Placement]) -> Int {
+  tiles.sum(tile => share(numbering, tile.piece))
+}
+
+proof fn nil_plus_nil(modulus: Modulus?, a: Int, b: Int) {
+  require is_nil(modulus, a), is_nil(modulus, b)
+  claim is_nil(modulus, a + b)
+}
+
+// If each tile covers its share, all of them together cover the sum of their shares.
+proof fn tiles_add_up(puzzle: Puzzle, numbering: Numbering, tiles: [Placement]) {
+  require every tile in tiles { covers_its_share(puzzle, numbering, tile) }
+  claim is_nil(
+    numbering.modulus,
+    sum_over(numbering, all_covered(puzzle, tiles)) - tile_shares(numbering, tiles),
+  )
+
+  if tiles.last() is some(last) {
+    rest = tiles[..tiles.size - 1]
+    tiles_add_up(puzzle, numbering, rest)
+    prove all_covered(puzzle, tiles) == all_covered(puzzle, rest) + squares_under(puzzle, last)
+    sum_join(
+      all_covered(puzzle, rest),
+      squares_under(puzzle, last),
+      square => weight(numbering, square),
+    )
+    nil_plus_nil(
+      numbering.modulus,
+      sum_over(numbering, all_covered(puzzle, rest)) - tile_shares(numbering, rest),
+      sum_over(numbering, squares_under(puzzle, last)) - share(numbering, last.piece),
+    )
+  }
+}
+
+// The squares under a tiling are the board's, in another order.
+proof fn tiling_covers_total(puzzle: Puzzle, numbering: Numbering, tiles: [Placement]) {
+  require is_tiling(puzzle, tiles)
+  claim sum_over(numbering, all_covered(puzzle, tiles)) == sum_over(numbering, puzzle.board.keys())
+
+  prove every square in all_covered(puzzle, tiles) { puzzle.board.has(square) }
+  prove every square in puzzle.board { puzzle.board.keys().count_of(square) == 1 }
+  prove is_permutation(all_covered(puzzle, tiles), puzzle.board.keys())
+
+  permutation_sum(
+    all_covered(puzzle, tiles),
+    puzzle.board.keys(),
+    square => weight(numbering, square),
+  )
+}
+
+spec fn shares_below(numbering: Numbering, tiles: [Placement], pieces: Int) -> Int {
+  tiles.sum(tile => if tile.piece < pieces { share(numbering, tile.piece) } else { 0 })
+}
+
+proof fn one_more_piece(numbering: Numbering, tiles: [Placement], piece: Int) {
+  claim shares_below(numbering, tiles, piece + 1)
+    == shares_below(numbering, tiles, piece)
+      + tiles.count(tile => tile.piece == piece) * share(numbering, piece)
+
+  if tiles.size > 0 { one_more_piece(numbering, tiles[..tiles.size - 1], piece) }
+}
+
+// The tiles' shares can be added up a piece at a time, since the counts are known.
+proof fn shares_by_piece(puzzle: Puzzle, numbering: Numbering, tiles: [Placement], pieces: Int) {
+  require is_proof(puzzle, numbering), is_tiling(puzzle, tiles), 0 <= pieces <= puzzle.pieces.size
+  claim shares_below(numbering, tiles, pieces) == counted_shares(puzzle, numbering, pieces)
+
+  if pieces > 0 {
+    shares_by_piece(puzzle, numbering, tiles, pieces - 1)
+    one_more_piece(numbering, tiles, pieces - 1)
+  }
+}
