@@ -1,0 +1,148 @@
+// Solves for unknowns such that some sums of them are zero, and one weighted sum isn't.
+//
+// A board has far more placements than squares, so most equations say nothing new. The solver
+// therefore keeps the general solution of the equations so far, with each unknown written in terms
+// of free parameters, and not the equations themselves. Trying an equation is then one short sum,
+// and if that isn't already zero, one parameter is solved for and replaced.
+
+pub trait Arithmetic {
+  type Number: Key + Copy + Owned
+  of(self, whole: Int) -> Self.Number
+  add(self, a: Self.Number, b: Self.Number) -> Self.Number
+  multiply(self, a: Self.Number, b: Self.Number) -> Self.Number
+
+  // Of some nonzero numbers, one with the lowest rank divides all the others.
+  rank(self, a: Self.Number) -> Int
+
+  // Returns an x for which a + x * pivot is zero. The pivot's rank is no higher than a's.
+  canceler(self, a: Self.Number, pivot: Self.Number) -> Self.Number
+
+  // Returns the number whose multiples are the x for which x * pivot is zero. In a field, it's
+  // zero.
+  annihilator(self, pivot: Self.Number) -> Self.Number
+}
+
+pub data System {
+  // Each lists unknowns that have to add up to zero. The solver is quickest if they're in order of
+  // their last unknown.
+  equations: List<List<Size>>,
+  // How often each unknown counts in the total, which mustn't be zero.
+  multiplicities: List<Int>,
+}
+
+// A sum of these is kept in order of parameter, with no zero factor.
+data Term<N> { parameter: Size, factor: N }
+
+type General<N> {
+  values: List<List<Term<N>>>,  // What each unknown equals.
+  users: List<Set<Size>>,       // For each parameter, the unknowns that may still mention it.
+}
+
+// Returns a value for each unknown, or none if there's no solution.
+pub fn solve<A: Arithmetic>(arithmetic: A, system: System) -> List<A.Number>? {
+  unknowns = system.multiplicities.size
+  var general = General<A.Number> {
+    values: List.filled_by(unknowns, at => [Term { parameter: at, factor: arithmetic.of(1) }]),
+    users: List.filled_by(unknowns, at => Set.of([Size(at)])),
+  }
+
+  for equation in system.equations {
+    var sum = List<Term<A.Number>>()
+    for unknown in equation { sum = add_sums(arithmetic, sum, general.values[unknown]) }
+    make_zero(arithmetic, edit general, sum)
+  }
+
+  plainest_solution(arithmetic, general, system.multiplicities)
+}
+
+// Narrows the general solution to the cases in which `sum` is zero.
+fn make_zero<A: Arithmetic>(arithmetic: A, edit general: General<A.Number>, sum: [Term<A.Number>]) {
+  // The latest parameter is usually in the fewest values.
+  pivot = sum.min_by(term => (arithmetic.rank(term.factor), -term.parameter)) else return
+
+  // What the pivot's parameter gains, to become what the others make it plus any freedom it has
+  // left.
+  change = sum.map(term => Term {
+    parameter: term.parameter,
+    factor: if term.parameter == pivot.parameter {
+      arithmetic.add(arithmetic.annihilator(pivot.factor), arithmetic.of(-1))
+    } else {
+      arithmetic.canceler(term.factor, pivot.factor)
+    },
+  })
+
+  for user in replace(edit general.users[pivot.parameter], Set()) {
+    value = general.values[user]
+    term = value.first_where(term => term.parameter == pivot.parameter) else continue
+    general.values[user] = add_sums(arithmetic, value, scaled(arithmetic, change, term.factor))
+    for added in change { general.users[added.parameter].add(user) }
+  }
+}
+
+fn scaled<A: Arithmetic>(
+  arithmetic: A,
+  sum: [Term<A.Number>],
+  scale: A.Number,
+) -> List<Term<A.Number>> {
+  zero = arithmetic.of(0)
+  sum.filter_map(term => {
+    factor = arithmetic.multiply(term.factor, scale)
+    if factor == zero { none } else { Term { parameter: term.parameter, factor } }
+  })
+}
+
+fn add_sums<A: Arithmetic>(
+  arithmetic: A,
+  a: [Term<A.Number>],
+  b: [Term<A.Number>],
+) -> List<Term<A.Number>> {
+  zero = arithmetic.of(0)
+  var sum = List<Term<A.Number>>(), next = 0
+  sum.reserve(a.size + b.size)
+  for term in a {
+    while next < b.size and b[next].parameter < term.parameter {
+      sum.push(b[next])
+      next += 1
+    }
+
+    if next < b.size and b[next].parameter == term.parameter {
+      factor = arithmetic.add(term.factor, b[next].factor)
+      if factor != zero { sum.push(Term { parameter: term.parameter, factor }) }
+      next += 1
+    } else {
+      sum.push(term)
+    }
+  }
+
+  sum.extend(b[next..])
+  sum
+}
+
+// Setting one parameter to 1 and the rest to 0 gives a solution of the equations, and every
+// solution is a combination of those. So if any has a nonzero total, one of these has. Returns the
+// one with the fewest different values, and then the most zeros.
+fn plainest_solution<A: Arithmetic>(
+  arithmetic: A,
+  general: General<A.Number>,
+  multiplicities: [Int],
+) -> List<A.Number>? {
+  zero = arithmetic.of(0)
+  var tallies = List.filled(multiplicities.size, Tally<A.Number> { total: zero })
+  for unknown, value in general.values {
+    multiplicity = arithmetic.of(multiplicities[unknown])
+    for term in value {
+      edit tally = tallies[term.parameter]
+      tally.total = arithmetic.add(tally.total, arithmetic.multiply(term.factor, multiplicity))
+      tally.different.add(term.factor)
+      tally.nonzero += 1
+    }
+  }
+
+  best =
+    try tallies.find_min_by(tally => (tally.total == zero, tally.different.size, tally.nonzero))
+  if tallies[best].total == zero { return none }
+  general.values.map(value => value.first_where(term => term.parameter == best)?.factor else zero)
+}
+
+// Describes the nonzero values in one parameter's solution.
+type Tally<N: Key> { total: N, different: Set<N> = Set(), nonzero: Int = 0 }

@@ -1,0 +1,45 @@
+import ./linear { System }
+
+type Unknown = Int where 0 <= it < 4
+type Multiplicity = Int where 0 <= it <= 9
+
+fn is_solution(system: System, values: [Int], modulus: Int) -> Bool {
+  var total = 0
+  for unknown, value in values { total += value * system.multiplicities[unknown] }
+  total % modulus != 0
+    and system.equations.all(equation => equation.sum(unknown => values[unknown]) % modulus == 0)
+}
+
+fn has_solution(system: System, modulus: Int) -> Bool {
+  for n in 0..modulus.pow(4) {
+    values = List.filled_by(4, unknown => n / modulus.pow(unknown) % modulus)
+    if is_solution(system, values, modulus) { return true }
+  }
+
+  false
+}
+
+test "a solution is found whenever trying all values finds one" (
+  equations: [List<Unknown>; 4],
+  multiplicities: [Multiplicity; 4],
+) {
+  modulus: PrimePower = each(2, 3, 4, 8, 9)
+  system = System {
+    equations: equations.map(equation => equation.map(unknown => Size(unknown))),
+    multiplicities: multiplicities.map(n => Int(n)),
+  }
+
+  if linear.solve(Modular { modulus }, system) is some(values) {
+    expect is_solution(system, values, modulus)
+  } else {
+    expect not has_solution(system, modulus)
+  }
+}
+
+test "a power of a prime can solve what the prime can't" {
+  // 4x is zero, and 2x isn't.
+  system = System { equations: [[0, 0, 0, 0]], multiplicities: [2] }
+  expect linear.solve(Modular { modulus: 2 }, system) is none
+  expect linear.solve(Modular { modulus: 4 }, system) == [1]
+  expect linear.solve(Modular { modulus: 8 }, system) == [2]
+}
