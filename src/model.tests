@@ -78,3 +78,51 @@ pub fn ways_to_lie(puzzle: Puzzle, piece: Piece) -> List<List<Square>> {
 
   ways.keys().sorted()
 }
+
+pub const tetrominoes = """
+  piece I x1
+  ####
+  piece O x1
+  ##
+  ##
+  piece T x1
+  ###
+  .#.
+  piece S x1
+  .##
+  ##.
+  piece L x1
+  ###
+  #..
+  """
+
+// Returns the rank of a matrix modulo a prime, by Gaussian elimination.
+fn rank(take rows: List<List<Int>>, prime: Int) -> Int {
+  var found = 0
+  while rows.pop() is some(pivot) {
+    column = pivot.find_where(n => n % prime != 0) else continue
+    found += 1
+    for edit row in rows {
+      factor = row[column]
+      for at in 0..row.size {
+        row[at] = (row[at] * pivot[column] - pivot[at] * factor) % prime
+      }
+    }
+  }
+
+  found
+}
+
+// A numbering exists modulo a prime unless the board is a combination of placements.
+pub fn has_numbering(puzzle: Puzzle, prime: Int) -> Bool {
+  squares = puzzle.board.keys()
+  var rows = List<List<Int>>()
+  for index, piece in puzzle.pieces {
+    uses_up =
+      List.filled_by(puzzle.pieces.size, at => Int(at == index and piece.copies is not none))
+    for way in ways_to_lie(puzzle, piece) { rows.push(squares.map(s => Int(way.has(s))) + uses_up) }
+  }
+
+  board = List.filled(squares.size, 1) + puzzle.pieces.map(piece => Int(piece.copies else 0))
+  rank(rows + [board], prime) > rank(rows, prime)
+}

@@ -106,6 +106,13 @@ pub fn Numbering.reduce(self, number: Integer) -> Integer {
   (number.div_rem_floor(Integer.from_int(divisor)) else panic("a modulus isn't zero")).remainder
 }
 
+// Returns how much more the board totals than the pieces can cover.
+pub fn Numbering.excess(self, puzzle: Puzzle) -> Integer {
+  require @shares.size == puzzle.pieces.size
+
+  @reduce(@sum(puzzle.board.keys()).sub(@pieces_total(puzzle)))
+}
+
 fn Numbering.holds_for(self, puzzle: Puzzle, placement: Placement) -> Bool {
   require placement.piece < @shares.size
   claim result == covers_its_share(puzzle, self, placement)
@@ -129,5 +136,5 @@ pub fn Numbering.check(self, puzzle: Puzzle) -> Bool {
     if not @holds_for(puzzle, placement) { return false }
   }
 
-  not @reduce(@sum(puzzle.board.keys()).sub(@pieces_total(puzzle))).is_zero()
+  not @excess(puzzle).is_zero()
 }

@@ -1,0 +1,107 @@
+// Looks for a numbering that rules out every tiling, and prefers one that's easy to read.
+import big { Integer }
+import ./fractions { Rational }
+import ./linear { System }
+import ./modular { Modular }
+import ./numbering { Modulus, Numbering }
+import ./placements { Placement }
+import ./puzzle { Puzzle }
+
+pub fn find_numbering(puzzle: Puzzle, placements: [Placement]) -> Numbering? {
+  if by_area(puzzle) is some(numbering) { return numbering }
+
+  // It's simpler for every piece to cover zero, so the counts are a last resort.
+  if by_equations(puzzle, placements, counted: []) is some(numbering) { return numbering }
+  var counted = List<Counted>()
+  for piece, details in puzzle.pieces {
+    if details.copies is some(copies) { counted.push(Counted { piece, copies }) }
+  }
+
+  if counted.is_empty() { none } else { by_equations(puzzle, placements, counted) }
+}
+
+// Numbers every square 1, modulo a number that divides the size of each piece with no count.
+fn by_area(puzzle: Puzzle) -> Numbering? {
+  var common = 0
+  for piece in puzzle.pieces {
+    if piece.copies is none { common = common.gcd(piece.shape.size) }
+  }
+
+  if common == 1 { return none }
+  modulus = Modulus.of(common)
+  sizes = puzzle.pieces.map(piece => if common == 0 {
+    piece.shape.size
+  } else {
+    piece.shape.size % common
+  })
+
+  numbering = Numbering {
+    weights: Map.of(puzzle.board.keys(), square => (square, Integer.from_int(1))),
+    shares: sizes.map(size => Integer.from_int(size)),
+    modulus,
+  }
+
+  if numbering.excess(puzzle).is_zero() { none } else { numbering }
+}
+
+// A piece whose share is solved for. Any other piece has to cover zero.
+data Counted { piece: Size, copies: Int }
+
+fn by_equations(puzzle: Puzzle, placements: [Placement], counted: [Counted]) -> Numbering? {
+  system = equations_for(puzzle, placements, counted)
+  var found = List<Numbering>()
+  if linear.solve(Rational {}, system) is some(solution) {
+    values = fractions.to_whole_numbers(solution)
+    numbering = numbering_from(puzzle, counted, values, none)
+    found.push(
+      if numbering.excess(puzzle).negative {
+        numbering_from(puzzle, counted, values.map(value => value.neg()), none)
+      } else {
+        numbering
+      }
+    )
+  }
+
+  for modulus in modular.moduli {
+    solution = linear.solve(Modular { modulus }, system) else continue
+    values = solution.map(value => Integer.from_int(value))
+    found.push(numbering_from(puzzle, counted, values, Modulus(modulus)))
+    break
+  }
+
+  // A tie goes to the first, which is exact.
+  found.min_by(numbering => Set.of(numbering.weights.values()).size)
+}
+
+// The unknowns are minus the share of each counted piece, and then the weight of each square.
+fn equations_for(puzzle: Puzzle, placements: [Placement], counted: [Counted]) -> System {
+  equations = placements.map(placement => {
+    var unknowns = placement.squares(puzzle).map(square => {
+      Size(counted.size + (puzzle.board.position(square) else panic("a placement is on the board")))
+    })
+
+    if counted.find_where(each => each.piece == placement.piece) is some(at) { unknowns.push(at) }
+    unknowns.sorted()
+  })
+
+  System {
+    equations: equations.sorted_by(unknowns => unknowns[unknowns.size - 1]),
+    multiplicities: counted.map(each => each.copies) + List.filled(puzzle.board.size, 1),
+  }
+}
+
+fn numbering_from(
+  puzzle: Puzzle,
+  counted: [Counted],
+  values: [Integer],
+  modulus: Modulus?,
+) -> Numbering {
+  shares = List.filled(puzzle.pieces.size, Integer.from_int(0))
+  var numbering = Numbering { weights: Map(), shares, modulus }
+  for at, each in counted {
+    numbering.shares[each.piece] = numbering.reduce(values[at].neg())
+  }
+
+  for at, square in puzzle.board.keys() { numbering.weights[square] = values[counted.size + at] }
+  numbering
+}
