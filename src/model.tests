@@ -126,3 +126,26 @@ pub fn has_numbering(puzzle: Puzzle, prime: Int) -> Bool {
   board = List.filled(squares.size, 1) + puzzle.pieces.map(piece => Int(piece.copies else 0))
   rank(rows + [board], prime) > rank(rows, prime)
 }
+
+// Tries every way of covering the first bare square.
+fn can_finish(puzzle: Puzzle, ways: [List<List<Square>>], bare: [Square], used: [Int]) -> Bool {
+  first = bare.first() else return puzzle.pieces.map(piece => piece.copies else 0) == used
+
+  for index, piece in puzzle.pieces {
+    var now_used = copy used
+    if piece.copies is not none { now_used[index] += 1 }
+    for way in ways[index] {
+      if not way.has(first) or not way.all(square => bare.has(square)) { continue }
+      if can_finish(puzzle, ways, bare.filter(square => not way.has(square)), now_used) {
+        return true
+      }
+    }
+  }
+
+  false
+}
+
+pub fn can_tile(puzzle: Puzzle) -> Bool {
+  ways = puzzle.pieces.map(piece => ways_to_lie(puzzle, piece))
+  can_finish(puzzle, ways, puzzle.board.keys(), List.filled(puzzle.pieces.size, 0))
+}

@@ -78,6 +78,12 @@ pub fn Placement.squares(self, puzzle: Puzzle) -> List<Square> {
   place(puzzle.pieces[@piece].shape, @pose, @anchor)
 }
 
+// Returns where the squares under a legal placement come in the board's reading order.
+pub fn Placement.positions(self, puzzle: Puzzle) -> List<Size> {
+  @squares(puzzle)
+    .map(square => Size(puzzle.board.position(square) else panic("it's on the board")))
+}
+
 pub fn Placement.fits(self, puzzle: Puzzle) -> Bool {
   claim result == is_legal(puzzle, self)
 

@@ -76,10 +76,7 @@ fn by_equations(puzzle: Puzzle, placements: [Placement], counted: [Counted]) -> 
 // The unknowns are minus the share of each counted piece, and then the weight of each square.
 fn equations_for(puzzle: Puzzle, placements: [Placement], counted: [Counted]) -> System {
   equations = placements.map(placement => {
-    var unknowns = placement.squares(puzzle).map(square => {
-      Size(counted.size + (puzzle.board.position(square) else panic("a placement is on the board")))
-    })
-
+    var unknowns = placement.positions(puzzle).map(position => Size(counted.size + position))
     if counted.find_where(each => each.piece == placement.piece) is some(at) { unknowns.push(at) }
     unknowns.sorted()
   })

@@ -1,0 +1,172 @@
+// A bounded search for a tiling. It always covers the square with the fewest options next, and
+// backs up at a dead end.
+import ./placements { Placement }
+import ./puzzle { Puzzle }
+
+pub type Outcome = found(List<Placement>) | exhausted | out_of_steps
+
+// An option is a position in the list of placements.
+data Option { piece: Size, squares: List<Size> }
+
+// What doesn't change during a search.
+type Options { all: List<Option>, by_square: List<List<Size>>, by_piece: List<List<Size>> }
+
+type State {
+  is_covered: List<Bool>,
+  is_open: List<Bool>,  // Whether each option could still be laid.
+  open_at_square: List<Int>,
+  open_for_piece: List<Int>,
+  copies_left: List<Int?>,
+  spare_area: Int,  // The bare squares that the remaining copies of counted pieces won't need.
+  closed: List<Size> = [],  // The options that were closed, in order, to undo that.
+}
+
+// The options for one square. Those before `next` have been tried, and the last of them is laid.
+type Choice { options: List<Size>, next: Size = 0, closed_before: Size }
+
+// A step is laying one piece, whether or not it's taken up again.
+pub fn find_tiling(puzzle: Puzzle, placements: [Placement], max_steps: Int) -> Outcome {
+  spare_area = area_beyond_counts(puzzle) else return :exhausted
+  options = Options(puzzle, placements)
+  var state = State(puzzle, options, spare_area), choices = List<Choice>(), steps = 0
+  loop {
+    if state.is_short_of_room() {
+      // This is a dead end.
+    } else if state.tightest_square() is some(square) {
+      open = options.by_square[square].filter(option => state.is_open[option])
+      choices.push(Choice { options: open, closed_before: state.closed.size })
+    } else {
+      return :found(choices.map(choice => placements[choice.options[choice.next - 1]]))
+    }
+
+    option = back_up(edit state, edit choices, options) else return :exhausted
+    if steps >= max_steps { return :out_of_steps }
+    steps += 1
+    state.lay(options, option)
+  }
+}
+
+// Returns none if the counted pieces alone are larger than the board.
+fn area_beyond_counts(puzzle: Puzzle) -> Size? {
+  var spare: Size = puzzle.board.size
+  for piece in puzzle.pieces {
+    if piece.copies is some(copies) {
+      spare = try Size.of(spare - try piece.shape.size.checked_mul(copies))
+    }
+  }
+
+  spare
+}
+
+// Takes up pieces until some choice has an option left to try, and returns that option.
+fn back_up(edit state: State, edit choices: List<Choice>, options: Options) -> Size? {
+  while edit choices.last() is some(choice) {
+    if choice.next > 0 {
+      state.take_up(options, choice.options[choice.next - 1], choice.closed_before)
+    }
+
+    if choice.options.get(choice.next) is some(option) {
+      choice.next += 1
+      return option
+    }
+
+    _ = choices.pop()
+  }
+
+  none
+}
+
+fn Options.new(puzzle: Puzzle, placements: [Placement]) -> Options {
+  var options = Options {
+    all: [],
+    by_square: List.filled(puzzle.board.size, List<Size>()),
+    by_piece: List.filled(puzzle.pieces.size, List<Size>()),
+  }
+
+  for option, placement in placements {
+    squares = placement.positions(puzzle)
+    for square in squares { options.by_square[square].push(option) }
+    options.by_piece[placement.piece].push(option)
+    options.all.push(Option { piece: placement.piece, squares })
+  }
+
+  // Counted pieces are tried first, since they have to go somewhere, and then larger ones.
+  for edit list in options.by_square {
+    list.sort_by(option => {
+      piece = puzzle.pieces[placements[option].piece]
+      (piece.copies is none, -piece.shape.size)
+    })
+  }
+
+  options
+}
+
+fn State.new(puzzle: Puzzle, options: Options, spare_area: Int) -> State {
+  State {
+    is_covered: List.filled(puzzle.board.size, false),
+    is_open: List.filled(options.all.size, true),
+    open_at_square: options.by_square.map(list => Int(list.size)),
+    open_for_piece: options.by_piece.map(list => Int(list.size)),
+    copies_left: puzzle.pieces.map(piece => piece.copies.map(copies => Int(copies))),
+    spare_area,
+  }
+}
+
+// Says whether the copies that still have to be laid lack the area, or the places to lie.
+fn State.is_short_of_room(self) -> Bool {
+  if @spare_area < 0 { return true }
+  for piece, copies in @copies_left {
+    if copies is some(left) and left > @open_for_piece[piece] { return true }
+  }
+
+  false
+}
+
+// Returns the bare square with the fewest open options, or none if the board is covered.
+fn State.tightest_square(self) -> Size? {
+  var tightest: Size? = none, fewest = Int.max_value()
+  for square, open in @open_at_square {
+    if open < fewest and not @is_covered[square] { (tightest, fewest) = (square, open) }
+  }
+
+  tightest
+}
+
+fn State.lay(edit self, options: Options, laid: Size) {
+  Option { piece, squares } = options.all[laid]
+  for square in squares {
+    @is_covered[square] = true
+    @close(options, options.by_square[square])
+  }
+
+  if edit @copies_left[piece] is some(left) {
+    left -= 1
+    if left == 0 { @close(options, options.by_piece[piece]) }
+  } else {
+    @spare_area -= squares.size
+  }
+}
+
+fn State.take_up(edit self, options: Options, laid: Size, closed_before: Size) {
+  Option { piece, squares } = options.all[laid]
+  for square in squares { @is_covered[square] = false }
+  if edit @copies_left[piece] is some(left) { left += 1 } else { @spare_area += squares.size }
+  while @closed.size > closed_before and @closed.pop() is some(option) {
+    @is_open[option] = true
+    @count(options.all[option], 1)
+  }
+}
+
+fn State.close(edit self, options: Options, which: [Size]) {
+  for option in which {
+    if not @is_open[option] { continue }
+    @is_open[option] = false
+    @closed.push(option)
+    @count(options.all[option], -1)
+  }
+}
+
+fn State.count(edit self, option: Option, change: Int) {
+  @open_for_piece[option.piece] += change
+  for square in option.squares { @open_at_square[square] += change }
+}
