@@ -1,19 +1,32 @@
-// wont-tile [FILE]
+// wont-tile [--steps N] [FILE]
 //
-// Reads a puzzle from the named file, or from standard input, and describes it.
+// Reads a puzzle from the named file, or from standard input, and prints a proof that it
+// can't be tiled, or a tiling, or that neither was found.
 import cli
 import io
 import system
+import ./answer
 import ./puzzle { Puzzle }
 import ./reader
+import ./report
 
 // Explains why a board can't be covered by the given pieces.
-data Options { file: cli.FileOrDash? }
+//
+// FILE has a line 'board' and a line 'piece NAME' for each piece, each followed by a drawing with
+// '#' for a square and '.' for a gap. After a name, 'x3' asks for exactly three copies, 'no-flips'
+// forbids flipping the piece, and 'fixed' forbids turning it too.
+data Options {
+  file: cli.FileOrDash?,     // the puzzle, which is otherwise read from standard input
+  steps: Steps = 1_000_000,  // give up the search for a tiling after laying N pieces
+}
 
-Options is cli.Cli { file as "FILE" }
+type Steps = Int where it >= 0
+
+Options is cli.Cli { file as "FILE", steps as "--steps N" }
 
 table Exit    | code: u8 {
   answered    | 0
+  unknown     | 1
   bad_input   | 2
   lost_output | 3
 }
@@ -33,10 +46,11 @@ fn report_error(exit: Exit, message: Str) -> u8 {
 fn main() -> u8 {
   options = cli.read<Options>("wont-tile") catch e { return cli.report(e) }
   puzzle = read_puzzle(options.file) catch e { return report_error(:bad_input, e.message) }
-  output = "The board has {puzzle.board.size.with_noun("square", "squares")}.\n"
+  solved = answer.solve(puzzle, options.steps)
+  output = report.explain(puzzle, solved, options.steps)
   io.with_stdout(add => add(output)) catch e {
     return report_error(:lost_output, "the output is incomplete: {e}")
   }
 
-  Exit.answered.code
+  if solved is :unknown(_) { Exit.unknown.code } else { Exit.answered.code }
 }

@@ -1,5 +1,6 @@
 // These tests run the real main on a simulated machine.
-import server/scenarios { CommandResult, run_command, write_file }
+import server/scenarios { CommandResult, run_command, start_command, write_file }
+import ./model { rectangle }
 
 const strip = "board\n###\npiece domino\n##\n"
 
@@ -14,7 +15,7 @@ fn refused(message: Str) -> CommandResult {
 test "the puzzle comes from a file or from standard input" with scenarios {
   with_tool(() => {
     from_file = run_command("strip")
-    expect from_file == CommandResult { stdout: "The board has 3 squares.\n" }
+    expect from_file.exit_code == 0 and from_file.stdout.starts_with("Impossible.")
     expect run_command("", input: strip) == from_file
     expect run_command("-", input: strip) == from_file
   })
@@ -25,7 +26,99 @@ test "bad input is reported, with exit code 2" with scenarios {
     expect run_command("x") == refused("\"x\": no such file or folder")
     expect run_command("", input: "") == refused("there's no 'board' heading")
     expect run_command("", input: strip + "board\n#") == refused("line 5: there's already a board")
+    expect run_command("strip --steps -1") == refused("--steps must be at least 0 (see --help)")
     write_file("binary", [u8(0xff)])
     expect run_command("binary") == refused("the puzzle isn't UTF-8 text")
+  })
+}
+
+test "a proof in whole numbers" with scenarios {
+  with_tool(() => {
+    expect run_command("", input: "board\n###\n.#.\npiece domino\n##") == CommandResult {
+      stdout: """
+        Impossible. Number the squares like this:
+
+           1 -1  1
+              1
+
+        Wherever a piece lies, add up the numbers under it:
+          domino (any number, may be turned and flipped) covers 0 in all 3 placements.
+
+        So the pieces of any tiling would total 0.
+        But the board totals 2.
+
+        """,
+    }
+  })
+}
+
+test "a proof with counts and a modulus" with scenarios {
+  pieces = "piece bar x1 fixed\n###\npiece box x2 no-flips\n##\n##\npiece domino\n##"
+  with_tool(() => {
+    expect run_command("", input: rectangle(1, 4) + pieces) == CommandResult {
+      stdout: """
+        Impossible. Number the squares like this:
+
+          1 1 1 1
+
+        Wherever a piece lies, add up the numbers under it modulo 2:
+          bar (exactly 1, may not be turned or flipped) covers 1 in all 2 placements.
+          box (exactly 2, may be turned but not flipped) fits nowhere, so it may as well count as 0.
+          domino (any number, may be turned and flipped) covers 0 in all 3 placements.
+
+        So the pieces of any tiling would total 1 × 1 = 1 modulo 2.
+        But the board totals 4, which is 0 modulo 2.
+
+        """,
+    }
+  })
+}
+
+test "a tiling, with pieces that share an initial" with scenarios {
+  with_tool(() => {
+    expect run_command("", input: strip + "piece dot x1\n#") == CommandResult {
+      stdout: """
+        Possible. Here is a tiling:
+
+          ┌───┬───────┐
+          │ 2 │ 1   1 │
+          └───┴───────┘
+
+          domino: 1 copy, marked 1
+          dot: 1 copy, marked 2
+
+        """,
+    }
+  })
+}
+
+fn unknown(search: Str) -> CommandResult {
+  CommandResult {
+    exit_code: 1,
+    stdout: """
+      Unknown. Neither a proof nor a tiling was found.
+
+      No numbering was found in fractions, or modulo a prime or a power of one up to 32.
+      {search}
+
+      """,
+  }
+}
+
+test "an unknown answer says how the search ended, and exits with 1" with scenarios {
+  with_tool(() => {
+    expect run_command("--steps 1", input: rectangle(2, 2) + "piece domino\n##")
+      == unknown("The search stopped after 1 step. To go on longer, raise --steps.")
+    expect run_command("", input: rectangle(3, 3) + "piece L\n##\n#") == unknown(
+      "The search ran out of things to try, but that's no reason that readers can check."
+    )
+  })
+}
+
+test "a reader that goes away ends the tool with 141" with scenarios {
+  with_tool(() => {
+    process = start_command("strip")
+    process.close_output()
+    expect process.wait_for_exit(1m) == 141
   })
 }

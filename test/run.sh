@@ -17,6 +17,9 @@ check() {
 }
 
 printf 'board\n###\npiece domino\n##\n' > strip
-check 0 'The board has 3 squares' strip
+check 0 'But the board totals 3, which is 1 modulo 2.' strip
+printf 'piece dot\n#\n' >> strip
+check 0 'Possible.' strip
+check 1 'Unknown.' --steps 0 strip
 check 2 'no such file or folder' missing
 check 0 usage --help

@@ -1,0 +1,13 @@
+// A chessboard without two opposite corners.
+board
+.#######
+########
+########
+########
+########
+########
+########
+#######.
+
+piece domino
+##

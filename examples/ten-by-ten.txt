@@ -1,0 +1,16 @@
+// No prime settles this one, but 8 does.
+board
+##########
+##########
+##########
+##########
+##########
+##########
+##########
+##########
+##########
+##########
+
+piece T
+###
+.#.

@@ -1,0 +1,101 @@
+// Puts an answer into words.
+import big { Integer }
+import ./answer { Answer, SearchEnd }
+import ./drawing { Tile }
+import ./modular
+import ./numbering { Numbering }
+import ./placements { Placement }
+import ./puzzle { Piece, Puzzle }
+
+pub fn explain(puzzle: Puzzle, answer: Answer, max_steps: Int) -> Text {
+  match answer {
+    :impossible(numbering) => explain_proof(puzzle, numbering)
+    :tiled(tiles) => explain_tiling(puzzle, tiles)
+    :unknown(end) => explain_unknown(end, max_steps)
+  }
+}
+
+fn explain_proof(puzzle: Puzzle, numbering: Numbering) -> Text {
+  var text = "Impossible. Number the squares like this:\n\n"
+  text.add(drawing.numbered(puzzle.board, numbering.weights))
+  text.add("\nWherever a piece lies, add up the numbers under it{modulo(numbering)}:\n")
+  listed = placements.distinct(puzzle)
+  for index, piece in puzzle.pieces {
+    share = numbering.shares[index]
+    covers = match listed.count(placement => placement.piece == index) {
+      0 => "fits nowhere, so it may as well count as {share}"
+      1 => "covers {share} in its only placement"
+      count => "covers {share} in all {count.with_commas()} placements"
+    }
+
+    text.add("  {piece.name} ({rules(piece)}) {covers}.\n")
+  }
+
+  board_total = numbering.sum(puzzle.board.keys())
+  text.add("\nSo the pieces of any tiling would total {pieces_total(puzzle, numbering)}.\n")
+  text + "But the board totals {with_remainder(numbering, board_total)}.\n"
+}
+
+fn rules(piece: Piece) -> Text {
+  supply = if piece.copies is some(copies) { "exactly {copies}" } else { "any number" }
+  "{supply}, {piece.moves.description}"
+}
+
+fn modulo(numbering: Numbering) -> Text {
+  if numbering.modulus is some(modulus) { " modulo {modulus}" } else { "" }
+}
+
+fn with_remainder(numbering: Numbering, number: Integer) -> Text {
+  remainder = numbering.reduce(number)
+  shown = if remainder == number { "{number}" } else { "{number}, which is {remainder}" }
+  shown + modulo(numbering)
+}
+
+// Shows the working, if any piece covers more or less than zero.
+fn pieces_total(puzzle: Puzzle, numbering: Numbering) -> Text {
+  var terms = List<Text>()
+  for index, piece in puzzle.pieces {
+    share = numbering.shares[index]
+    if piece.copies is some(copies) and not share.is_zero() { terms.push("{copies} × {share}") }
+  }
+
+  total = with_remainder(numbering, numbering.pieces_total(puzzle))
+  if terms.is_empty() { total } else { "{terms.join(" + ")} = {total}" }
+}
+
+fn explain_tiling(puzzle: Puzzle, tiles: [Placement]) -> Text {
+  labels = labels_for(puzzle.pieces)
+  drawn = tiles.map(tile => Tile { squares: tile.squares(puzzle), label: labels[tile.piece] })
+  var text = "Possible. Here is a tiling:\n\n{drawing.outlined(puzzle.board, drawn)}\n"
+  for index, piece in puzzle.pieces {
+    used = tiles.count(tile => tile.piece == index).with_noun("copy", "copies")
+    mark = if labels[index] == piece.name { "" } else { ", marked {labels[index]}" }
+    text.add("  {piece.name}: {used}{mark}\n")
+  }
+
+  text
+}
+
+// Pieces go by their initials, or are numbered if those don't tell them apart.
+fn labels_for(pieces: [Piece]) -> List<Text> {
+  initials: List<Text> = pieces.map(piece => piece.name.first_bytes(1))
+  if Set.of(initials).size == pieces.size { return initials }
+  List.filled_by(pieces.size, index => "{index + 1}")
+}
+
+fn explain_unknown(end: SearchEnd, max_steps: Int) -> Text {
+  search = match end {
+    :exhausted =>
+      "The search ran out of things to try, but that's no reason that readers can check."
+    :out_of_steps => "The search stopped after {max_steps.with_noun("step", "steps")}. To go on longer, raise --steps."
+  }
+
+  largest = modular.moduli[modular.moduli.size - 1]
+  """
+    Unknown. Neither a proof nor a tiling was found.
+
+    No numbering was found in fractions, or modulo a prime or a power of one up to {largest}.
+    {search}
+
+    """
+}
