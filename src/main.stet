@@ -1,4 +1,4 @@
-// wont-tile [--steps N] [FILE]
+// wont-tile [--placements] [--steps N] [FILE]
 //
 // Reads a puzzle from the named file, or from standard input, and prints a proof that it
 // can't be tiled, or a tiling, or that neither was found.
@@ -17,6 +17,7 @@ import ./report
 // forbids flipping the piece, and 'fixed' forbids turning it too.
 data Options {
   file: cli.FileOrDash?,     // the puzzle, which is otherwise read from standard input
+  placements: Bool,          // also list every placement, with its sum if there's a proof
   steps: Steps = 1_000_000,  // give up the search for a tiling after laying N pieces
 }
 
@@ -47,7 +48,8 @@ fn main() -> u8 {
   options = cli.read<Options>("wont-tile") catch e { return cli.report(e) }
   puzzle = read_puzzle(options.file) catch e { return report_error(:bad_input, e.message) }
   solved = answer.solve(puzzle, options.steps)
-  output = report.explain(puzzle, solved, options.steps)
+  var output = report.explain(puzzle, solved, options.steps)
+  if options.placements { output.add(report.list_placements(puzzle, solved)) }
   io.with_stdout(add => add(output)) catch e {
     return report_error(:lost_output, "the output is incomplete: {e}")
   }

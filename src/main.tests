@@ -115,6 +115,19 @@ test "an unknown answer says how the search ended, and exits with 1" with scenar
   })
 }
 
+test "--placements lists each one after the answer" with scenarios {
+  heading = "\nEvery placement, as (row,column) from 1 at the top left:\n"
+  with_tool(() => {
+    expect run_command("strip --placements").stdout
+      == run_command("strip").stdout
+        + heading
+        + "  domino (1,1) (1,2): 1 + 1 = 2, which is 0 modulo 2\n"
+        + "  domino (1,2) (1,3): 1 + 1 = 2, which is 0 modulo 2\n"
+    expect run_command("--placements", input: rectangle(2, 1) + "piece domino\n##").stdout
+      .ends_with("marked d\n{heading}  domino (1,1) (2,1)\n")
+  })
+}
+
 test "a reader that goes away ends the tool with 141" with scenarios {
   with_tool(() => {
     process = start_command("strip")

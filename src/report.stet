@@ -99,3 +99,22 @@ fn explain_unknown(end: SearchEnd, max_steps: Int) -> Text {
 
     """
 }
+
+// Lists the squares under every placement, with the sum that a reader should get if there's a
+// proof.
+pub fn list_placements(puzzle: Puzzle, answer: Answer) -> Text {
+  var text = "\nEvery placement, as (row,column) from 1 at the top left:\n"
+  for placement in placements.distinct(puzzle) {
+    squares = placement.squares(puzzle).sorted()
+    text.add("  {puzzle.pieces[placement.piece].name}")
+    for (row, column) in squares { text.add(" ({row + 1},{column + 1})") }
+    if answer is :impossible(numbering) {
+      terms = squares.map(square => "{numbering.sum([square])}").join(" + ")
+      text.add(": {terms} = {with_remainder(numbering, numbering.sum(squares))}")
+    }
+
+    text.add("\n")
+  }
+
+  text
+}
