@@ -5,7 +5,7 @@ import ./drawing { Tile }
 import ./modular
 import ./numbering { Numbering }
 import ./placements { Placement }
-import ./puzzle { Piece, Puzzle }
+import ./puzzle { Piece, Puzzle, Shape, Square }
 
 pub fn explain(puzzle: Puzzle, answer: Answer, max_steps: Int) -> Text {
   match answer {
@@ -65,15 +65,33 @@ fn pieces_total(puzzle: Puzzle, numbering: Numbering) -> Text {
 
 fn explain_tiling(puzzle: Puzzle, tiles: [Placement]) -> Text {
   labels = labels_for(puzzle.pieces)
-  drawn = tiles.map(tile => Tile { squares: tile.squares(puzzle), label: labels[tile.piece] })
-  var text = "Possible. Here is a tiling:\n\n{drawing.outlined(puzzle.board, drawn)}\n"
+  var drawn = List<Tile>(), key = ""
   for index, piece in puzzle.pieces {
-    used = tiles.count(tile => tile.piece == index).with_noun("copy", "copies")
-    mark = if labels[index] == piece.name { "" } else { ", marked {labels[index]}" }
-    text.add("  {piece.name}: {used}{mark}\n")
+    // An outline can't show which separate parts belong together, so such copies are numbered.
+    is_numbered = not is_connected(piece.shape)
+    copies = tiles.filter(tile => tile.piece == index)
+    for at, tile in copies {
+      label = if is_numbered { "{labels[index]}/{at + 1}" } else { labels[index] }
+      drawn.push(Tile { squares: tile.squares(puzzle), label })
+    }
+
+    key.add("  {piece.name}: {copies.size.with_noun("copy", "copies")}")
+    if labels[index] != piece.name { key.add(", marked {labels[index]}") }
+    key.add(if is_numbered { ", with the copy's number on each part\n" } else { "\n" })
   }
 
-  text
+  "Possible. Here is a tiling:\n\n{drawing.outlined(puzzle.board, drawn)}\n{key}"
+}
+
+fn is_connected(shape: Shape) -> Bool {
+  var unreached = Set.of(shape[1..]), frontier: List<Square> = [shape[0]]
+  while frontier.pop() is some((row, column)) {
+    for next in [(row - 1, column), (row + 1, column), (row, column - 1), (row, column + 1)] {
+      if unreached.swap_remove(next) { frontier.push(next) }
+    }
+  }
+
+  unreached.is_empty()
 }
 
 // Pieces go by their initials, or are numbered if those don't tell them apart.
