@@ -7,6 +7,7 @@ pub table Problem | message: Str {
   empty_drawing   | "there's no '#' in the drawing under this heading"
   second_board    | "there's already a board"
   bad_name        | "a piece needs a name made of letters, digits, '-' and '_'"
+  missing_name    | "a piece's name has to come before its options"
   repeated_name   | "there's already a piece with this name"
   bad_count       | "a count is 'x' and a whole number from 1 to 2^63 - 1, as in 'x2'"
   unknown_option  | "after a piece's name, expected a count such as 'x2', 'no-flips' or 'fixed'"
@@ -91,6 +92,12 @@ fn read_piece(name: Str, options: [Str], section: Section) -> Piece {
   if not name.bytes.all(byte => byte.is_letter() or byte.is_digit() or byte is '-' | '_') {
     fail Problem.bad_name
   }
+
+  // Taking 'piece x2' as a name would quietly answer a different puzzle.
+  is_count = name.strip_prefix("x") is some(digits)
+    and not digits.is_empty()
+    and digits.bytes.all(byte => byte.is_digit())
+  if is_count or name is "no-flips" | "fixed" { fail Problem.missing_name }
 
   var moves: Moves? = none, copies: Copies? = none
   for option in options {

@@ -60,6 +60,11 @@ expect read("piece a flips\n#") fails :at_line(1, :unknown_option)
 expect read("piece a x1 x2\n#") fails :at_line(1, :repeated_option)
 expect read("piece a fixed no-flips\n#") fails :at_line(1, :repeated_option)
 
+test "an option isn't taken for a name" {
+  expect read("piece {each("x2", "fixed", "no-flips")}\n#") fails :at_line(1, :missing_name)
+  expect read("board\n#\npiece x\n#").pieces[0].name == "x"
+}
+
 test "a count has to be a positive Int" {
   count = each("x", "x0", "x-1", "x1.5", "x9223372036854775808", "x99999999999999999999")
   expect read("piece a {count}\n#") fails :at_line(1, :bad_count)
