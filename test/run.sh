@@ -23,3 +23,31 @@ check 0 'Possible.' strip
 check 1 'Unknown.' --steps 0 strip
 check 2 'no such file or folder' missing
 check 0 usage --help
+
+examples=$(dirname "$0")/../examples
+check 0 'But the board totals 2.' "$examples/chessboard.txt"
+check 0 'But the board totals 300, which is 4 modulo 8.' "$examples/ten-by-ten.txt"
+check 0 'But the board totals 10, which is 0 modulo 2.' "$examples/tetrominoes.txt"
+check 0 'Possible.' "$examples/pentominoes.txt"
+
+# Prints $2 rows of $1 squares.
+rows() {
+  awk -v columns="$1" -v rows="$2" 'BEGIN {
+    for (i = 0; i < columns; i++) row = row "#"
+    for (i = 0; i < rows; i++) print row
+  }'
+}
+
+# These boards are far larger than anyone would draw by hand.
+{ echo board; printf .; rows 299 1; rows 300 298; rows 299 1; printf 'piece domino\n##\n'; } > large
+check 0 'But the board totals 2.' large
+{ echo board; rows 200 200; printf 'piece domino\n##\n'; } > large
+check 0 'domino: 20,000 copies' large
+{ echo board; rows 102 102; printf 'piece T\n###\n.#\n'; } > large
+check 0 'which is 4 modulo 8.' large
+
+if [ -w /dev/full ]; then
+  code=0
+  "$PROGRAM" strip > /dev/full 2> out || code=$?
+  [ "$code" = 3 ] || { echo "lost output gave exit code $code: $(cat out)"; exit 1; }
+fi
