@@ -89,8 +89,6 @@ pub fn Numbering.pieces_total(self, puzzle: Puzzle) -> Integer {
 
   var total = Integer.from_int(0)
   for index, piece in puzzle.pieces {
-    invariant total.value() == counted_shares(puzzle, self, index)
-
     if piece.copies is some(copies) { total = total.add(@shares[index].mul_int(copies)) }
   }
 

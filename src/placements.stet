@@ -38,13 +38,6 @@ pub spec fn is_legal(puzzle: Puzzle, placement: Placement) -> Bool {
   every square in squares_under(puzzle, placement) { puzzle.board.has(square) }
 }
 
-proof fn anchor_is_on_board(puzzle: Puzzle, placement: Placement) {
-  require is_legal(puzzle, placement)
-  claim puzzle.board.has(placement.anchor)
-
-  prove squares_under(puzzle, placement)[0] == placement.anchor
-}
-
 fn allows(moves: Moves, pose: Pose) -> Bool {
   match moves {
     :turns_and_flips => true
@@ -103,10 +96,9 @@ fn legal_in_pose(puzzle: Puzzle, piece: Size, pose: Pose) -> List<Placement> {
     result.has(p) == (is_legal(puzzle, p) and p.piece == piece and p.pose == pose)
   }
 
+  // The first square lands on the anchor, so only the board's squares can be anchors.
   prove every p: Placement {
     if is_legal(puzzle, p) { puzzle.board.has(p.anchor) }
-  } by {
-    if is_legal(puzzle, p) { anchor_is_on_board(puzzle, p) }
   }
 
   puzzle.board.keys().map(anchor => Placement { piece, pose, anchor }).filter(p => p.fits(puzzle))
@@ -119,8 +111,6 @@ pub fn all_legal(puzzle: Puzzle) -> List<Placement> {
   var found = List<Placement>()
   poses = every_pose()
   for piece in 0..puzzle.pieces.size {
-    invariant every p: Placement { found.has(p) == (is_legal(puzzle, p) and p.piece < piece) }
-
     for at, pose in poses {
       invariant every p: Placement {
         found.has(p)

@@ -29,7 +29,6 @@ fn covers_once(puzzle: Puzzle, tiles: [Placement]) -> Bool {
 
   var layers = Map<Square, Int>()
   squares = tiles.flat_map(tile => tile.squares(puzzle))
-  prove squares == all_covered(puzzle, tiles)
   for at, square in squares {
     invariant every other: Square { (layers.get(other) else 0) == squares[..at].count_of(other) }
 

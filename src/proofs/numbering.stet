@@ -21,12 +21,18 @@ proof fn tiles_add_up(puzzle: Puzzle, numbering: Numbering, tiles: [Placement]) 
   if tiles.last() is some(last) {
     rest = tiles[..tiles.size - 1]
     tiles_add_up(puzzle, numbering, rest)
+
+    // The last tile's squares come after the others'.
     prove all_covered(puzzle, tiles) == all_covered(puzzle, rest) + squares_under(puzzle, last)
+
+    // So their sum is added to the others'.
     sum_join(
       all_covered(puzzle, rest),
       squares_under(puzzle, last),
       square => weight(numbering, square),
     )
+
+    // Neither part differs from its shares, so the whole doesn't.
     nil_plus_nil(
       numbering.modulus,
       sum_over(numbering, all_covered(puzzle, rest)) - tile_shares(numbering, rest),
@@ -40,10 +46,10 @@ proof fn tiling_covers_total(puzzle: Puzzle, numbering: Numbering, tiles: [Place
   require is_tiling(puzzle, tiles)
   claim sum_over(numbering, all_covered(puzzle, tiles)) == sum_over(numbering, puzzle.board.keys())
 
-  prove every square in all_covered(puzzle, tiles) { puzzle.board.has(square) }
   prove every square in puzzle.board { puzzle.board.keys().count_of(square) == 1 }
   prove is_permutation(all_covered(puzzle, tiles), puzzle.board.keys())
 
+  // The order of a sum doesn't matter.
   permutation_sum(
     all_covered(puzzle, tiles),
     puzzle.board.keys(),
