@@ -12,3 +12,13 @@
 4. If neither a proof nor a tiling is found, I'm told that the answer is unknown.
 5. If a numbering exists, in fractions or in one of the moduli tried, I get a proof.
 6. The puzzle that's answered is the one that I drew. A mistake in my file is reported, and never guessed at.
+
+## Other rules
+- A proof that counts squares comes first, then one in which every piece covers zero, and only then one that relies on the counts.
+- Between an exact numbering and the one with the smallest modulus, the one with fewer different numbers is printed. A tie goes to the exact one.
+- An exact numbering's sign is chosen so that the board totals more than the pieces.
+- Two placements of a piece that cover the same squares are counted and listed as one.
+- Rows and columns are counted from the board's topmost and leftmost squares, whatever margin it was drawn with.
+- A board or a piece may be in separate parts. In a tiling, the copies of such a piece are numbered, as in `A/2`.
+- A tiling marks pieces by their initials, or by numbers if two have the same initial.
+- A piece's name is unique, is made of ASCII letters, digits, `-` and `_`, and can't look like an option.

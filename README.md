@@ -1,3 +1,79 @@
 # Why It Won't Tile
 
-`wont-tile` proves that a board can't be covered by given pieces, by numbering its squares.
+`wont-tile` proves that a board can't be covered by given pieces. It lists every placement, and solves for a numbering of the squares under which each piece covers zero but the board doesn't total zero. If it finds none, it tries a bounded search for a tiling. If that finds nothing either, it says that the answer is unknown.
+
+    stet build -o wont-tile
+    ./wont-tile examples/chessboard.txt
+
+```text
+Impossible. Number the squares like this:
+
+      1 -1  1 -1  1 -1  1
+   1 -1  1 -1  1 -1  1 -1
+  -1  1 -1  1 -1  1 -1  1
+   1 -1  1 -1  1 -1  1 -1
+  -1  1 -1  1 -1  1 -1  1
+   1 -1  1 -1  1 -1  1 -1
+  -1  1 -1  1 -1  1 -1  1
+   1 -1  1 -1  1 -1  1
+
+Wherever a piece lies, add up the numbers under it:
+  domino (any number, may be turned and flipped) covers 0 in all 108 placements.
+
+So the pieces of any tiling would total 0.
+But the board totals 2.
+```
+
+The weights are solved for in exact fractions, which are then scaled to whole numbers, and modulo each prime or power of a prime up to 32. examples/ also has two modular proofs, and a puzzle that can be tiled.
+
+## Drawing a puzzle
+
+```text
+// A comment runs to the end of its line.
+board
+####
+#..#
+####
+
+piece L x2
+###
+#..
+
+piece domino
+##
+```
+
+`#` is a square, and `.` or a space is a gap. A blank line ends a drawing. A piece may be turned, flipped and used any number of times, unless its name is followed by:
+
+| Option | Meaning |
+|-|-|
+| `x2` | Exactly two copies are used. In a proof, such a piece may cover a fixed number other than zero. |
+| `no-flips` | It may be turned, but not flipped. |
+| `fixed` | It may only slide. |
+
+## Running it
+
+    ./wont-tile --placements examples/tetrominoes.txt
+    ./wont-tile --steps 5000 < examples/pentominoes.txt
+
+`--placements` also prints every placement, with its sum if there's a proof. `--steps` is how many pieces the search may lay before it gives up, which is a million by default.
+
+It exits with 0 for a proof or a tiling, 1 for unknown, 2 for bad input, and 3 if the output couldn't be written.
+
+Most hand-drawn puzzles take well under a second, and a 1,000 by 1,000 chessboard takes about five seconds. The solver has no bound, and large, scattered pieces can keep it busy for half a minute on a 40 by 40 board.
+
+## What's proved
+
+- A numbering that passes the check holds for every legal placement, including the allowed turns and flips, and then no tiling exists.
+- A tiling that passes the check covers each square exactly once, with legal placements, and has the right number of each counted piece.
+- Neither check says no to an answer that meets its definition.
+- The answer is "impossible" or "possible" only if it has passed its check. The solver and the search aren't proved, so that is checked on every run, and a wrong proposal would stop the program.
+
+A legal placement is defined in src/placements.stet, a tiling in src/tiling.stet, and a proof in src/numbering.stet.
+
+## What's only tested
+
+- Reading the drawings.
+- Printing the answer, with its list and counts of placements. The tests read printed proofs and tilings back, and check them against a separate model of the rules.
+- That a numbering is found whenever there's one in the arithmetic that's tried. This is compared with plain Gaussian elimination, and with trying all values.
+- That the search keeps to its bound, and finds a tiling if there's one and it has enough steps. This is compared with trying everything.

@@ -5,7 +5,7 @@ import ./puzzle { Puzzle }
 
 pub type Outcome = found(List<Placement>) | exhausted | out_of_steps
 
-// An option is a position in the list of placements.
+// A placement, with its squares as positions on the board. Options go by their place in the list.
 data Option { piece: Size, squares: List<Size> }
 
 // What doesn't change during a search.
