@@ -96,25 +96,55 @@ pub const tetrominoes = """
   #..
   """
 
-// Returns the rank of a matrix modulo a prime, by Gaussian elimination.
-fn rank(take rows: List<List<Int>>, prime: Int) -> Int {
-  var found = 0
-  while rows.pop() is some(pivot) {
-    column = pivot.find_where(n => n % prime != 0) else continue
-    found += 1
-    for edit row in rows {
-      factor = row[column]
-      for at in 0..row.size {
-        row[at] = (row[at] * pivot[column] - pivot[at] * factor) % prime
-      }
-    }
-  }
+pub const pentominoes: List<Text> = [
+  ".##\n##.\n.#.",
+  "#####",
+  "####\n#...",
+  "##..\n.###",
+  "###\n##.",
+  "###\n.#.\n.#.",
+  "#.#\n###",
+  "#..\n#..\n###",
+  "#..\n##.\n.##",
+  ".#.\n###\n.#.",
+  "####\n.#..",
+  "..#\n###\n#..",
+]
 
-  found
+// The primes up to 32 and their powers. They're written out so that the program can't lose one.
+pub const moduli: List<Int> = [2, 3, 4, 5, 7, 8, 9, 11, 13, 16, 17, 19, 23, 25, 27, 29, 31, 32]
+
+// A prime this large stands for fractions. It would have to divide a minor of the matrix to differ.
+pub const huge_prime = 2_147_483_647
+
+fn subtract(edit row: List<Int>, times: Int, other: [Int], modulus: Int) {
+  for at in 0..row.size { row[at] = (row[at] - times * other[at]).floor_mod(modulus) }
 }
 
-// A numbering exists modulo a prime unless the board is a combination of placements.
-pub fn has_numbering(puzzle: Puzzle, prime: Int) -> Bool {
+// Says whether multiples of the rows can add up to the target, for any modulus. Euclid's algorithm
+// clears one column at a time, starting from a row that has just the modulus in that column.
+pub fn is_combination(take target: List<Int>, take rows: List<List<Int>>, modulus: Int) -> Bool {
+  for column in 0..target.size {
+    var pivot = List.filled_by(target.size, at => if at == column { modulus } else { 0 })
+    for edit row in rows {
+      row[column] = row[column].floor_mod(modulus)
+      while row[column] != 0 {
+        times = pivot[column] / row[column]
+        subtract(edit pivot, times, row, modulus)
+        swap(edit pivot, edit row)
+      }
+    }
+
+    if target[column] % pivot[column] != 0 { return false }
+    times = target[column] / pivot[column]
+    subtract(edit target, times, pivot, modulus)
+  }
+
+  true
+}
+
+// A numbering exists unless the board is a combination of placements.
+pub fn has_numbering(puzzle: Puzzle, modulus: Int) -> Bool {
   squares = puzzle.board.keys()
   var rows = List<List<Int>>()
   for index, piece in puzzle.pieces {
@@ -124,7 +154,7 @@ pub fn has_numbering(puzzle: Puzzle, prime: Int) -> Bool {
   }
 
   board = List.filled(squares.size, 1) + puzzle.pieces.map(piece => Int(piece.copies else 0))
-  rank(rows + [board], prime) > rank(rows, prime)
+  not is_combination(board, rows, modulus)
 }
 
 // Tries every way of covering the first bare square.

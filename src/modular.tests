@@ -1,4 +1,5 @@
 import ./linear { System }
+import ./model
 
 type Unknown = Int where 0 <= it < 4
 type Multiplicity = Int where 0 <= it <= 9
@@ -33,6 +34,44 @@ test "a solution is found whenever trying all values finds one" (
     expect is_solution(system, values, modulus)
   } else {
     expect not has_solution(system, modulus)
+  }
+}
+
+expect moduli.map(modulus => Int(modulus)) == model.moduli
+
+test "each modulus keeps the promises that the solver relies on, for all numbers" {
+  arithmetic = Modular { modulus: each(moduli) }
+  modulus = Int(arithmetic.modulus)
+  for pivot in 1..modulus {
+    annihilator = arithmetic.annihilator(pivot)
+    multiples = List.filled_by(modulus, times => times * annihilator % modulus)
+    for x in 0..modulus {
+      expect multiples.has(x) == (x * pivot % modulus == 0)
+      if x != 0 and arithmetic.rank(pivot) <= arithmetic.rank(x) {
+        expect (x + arithmetic.canceler(x, pivot) * pivot) % modulus == 0
+      }
+    }
+  }
+}
+
+// How often each unknown is in an equation. Powers of small primes make for awkward pivots.
+type Factor = Int where it is 0 | 1 | 2 | 3 | 4 | 5 | 6 | 8 | 9 | 16 | 25
+type Row = [Factor; 5]
+
+test "in every modulus, a solution is found whenever elimination says there's one" (
+  rows: [Row; 6],
+  total: Row,
+) {
+  factors = rows.map(row => row.map(factor => Int(factor)))
+  system = System {
+    equations: factors.map(row => List.filled_by(5, at => List.filled(row[at], Size(at))).join([])),
+    multiplicities: total.map(factor => Int(factor)),
+  }
+
+  for modulus in moduli {
+    solution = linear.solve(Modular { modulus }, system)
+    expect (solution is none) == model.is_combination(system.multiplicities, factors, modulus)
+    if solution is some(values) { expect is_solution(system, values, modulus) }
   }
 }
 

@@ -39,14 +39,59 @@ test "a square that no piece reaches is singled out" {
   expect summary("board\n####.#.#\n" + domino) == (0, "0 1")
 }
 
+test "the Z pentomino on 9 rows of 5 needs a modulus of 25" {
+  expect summary(rectangle(9, 5) + "piece Z\n..#\n###\n#..")?.0 == 25
+}
+
+// Returns a puzzle whose smallest modulus is `power`, and that has no exact numbering. The bar and
+// the broken bar force all weights to be equal, and `power` of them to be zero. The last piece fits
+// nowhere, and only stops the areas from having a common factor.
+fn needing(power: Int) -> Text {
+  prime = List.filled_by(power, n => n + 2).first_where(n => power % n == 0) else panic("a factor")
+  rectangle(1, 2 * power + power / prime)
+    + "piece bar\n{"#".repeat(power)}\n"
+    + "piece broken\n{"#".repeat(power - 1)}.#\n"
+    + "piece tall\n{"#".repeat(power)}\n#\n"
+}
+
+test "each modulus is tried, when no smaller one will do" {
+  modulus = each(model.moduli)
+  expect summary(needing(modulus))?.0 == modulus
+}
+
+test "each modulus is tried with the counts too" {
+  // Without its count, the dot would make every weight zero.
+  modulus = each(model.moduli)
+  expect summary(needing(modulus) + "piece dot x{modulus}\n#")?.0 == modulus
+}
+
+// Checks that there's a valid numbering just when the model says so, and that a modulus that was
+// solved for without counts is the smallest.
+fn compare_with_model(puzzle: Puzzle) {
+  numbering = find(puzzle) else {
+    for modulus in model.moduli + [model.huge_prime] {
+      expect not model.has_numbering(puzzle, modulus)
+    }
+
+    return
+  }
+
+  expect numbering.check(puzzle)
+  expect model.has_numbering(puzzle, numbering.modulus else model.huge_prime)
+  if by_area(puzzle) is none and puzzle.pieces.all(piece => piece.copies is none) {
+    smaller = model.moduli.filter(modulus => modulus < (numbering.modulus else 0))
+    expect not smaller.any(modulus => model.has_numbering(puzzle, modulus))
+  }
+}
+
 test "a numbering is valid, and is found whenever elimination says there's one" (
   small: SmallPuzzle,
 ) {
-  puzzle = small.puzzle()
-  if find(puzzle) is some(numbering) {
-    expect numbering.check(puzzle)
-  } else {
-    // The last prime is larger than any minor of so small a matrix, so it stands for fractions.
-    expect [2, 3, 5, 7, 31, 2_147_483_647].all(prime => not model.has_numbering(puzzle, prime))
-  }
+  compare_with_model(small.puzzle())
+}
+
+test "elimination agrees about each pentomino, on boards whose area is right" {
+  (rows, columns) = each((3, 5), (5, 5), (6, 5), (7, 5), (9, 5))
+  drawing = each(model.pentominoes)
+  compare_with_model(reader.read(rectangle(rows, columns) + "piece P\n{drawing}"))
 }
