@@ -16,7 +16,7 @@
 ## Other rules
 - A proof that counts squares comes first, then one in which every piece covers zero, and only then one that relies on the counts.
 - Between an exact numbering and the one with the smallest modulus, the one with fewer different numbers is printed. A tie goes to the exact one.
-- An exact numbering's sign is chosen so that the board totals more than the pieces.
+- A proof that counts squares numbers each of them 1. Any other exact numbering's sign is chosen so that the board totals more than the pieces.
 - Two placements of a piece that cover the same squares are counted and listed as one.
 - Rows and columns are counted from the board's topmost and leftmost squares, whatever margin it was drawn with.
 - A board or a piece may be in separate parts. In a tiling, the copies of such a piece are numbered, as in `A/2`.

@@ -1,4 +1,5 @@
 import ./model { SmallPuzzle, rectangle, tetrominoes }
+import ./puzzle { Piece }
 import ./reader
 
 fn find(puzzle: Puzzle) -> Numbering? { find_numbering(puzzle, placements.distinct(puzzle)) }
@@ -94,4 +95,60 @@ test "elimination agrees about each pentomino, on boards whose area is right" {
   (rows, columns) = each((3, 5), (5, 5), (6, 5), (7, 5), (9, 5))
   drawing = each(model.pentominoes)
   compare_with_model(reader.read(rectangle(rows, columns) + "piece P\n{drawing}"))
+}
+
+fn has_any_numbering(puzzle: Puzzle) -> Bool {
+  (model.moduli + [model.huge_prime]).any(modulus => model.has_numbering(puzzle, modulus))
+}
+
+// Says whether no copies of the pieces have the board's area, even if some may be taken away.
+fn has_wrong_area(puzzle: Puzzle) -> Bool {
+  rest = puzzle.board.size - puzzle.pieces.sum(piece => piece.shape.size * (piece.copies else 0))
+  sizes = puzzle.pieces.filter(piece => piece.copies is none).map(piece => piece.shape.size)
+  if sizes.is_empty() { return rest != 0 }
+  model.moduli.any(modulus => sizes.all(size => size % modulus == 0) and rest % modulus != 0)
+}
+
+test "counting squares comes first, then pieces that cover zero, and then the counts" (
+  small: SmallPuzzle,
+) {
+  puzzle = small.puzzle()
+  numbering = find(puzzle) else return
+  uncounted = Puzzle {
+    ..puzzle,
+    pieces: puzzle.pieces.map(piece => Piece { ..piece, copies: none }),
+  }
+
+  if has_wrong_area(puzzle) {
+    expect numbering.weights.values().all(weight => weight.to_int() == 1)
+  } else {
+    expect numbering.shares.all(share => share.is_zero()) == has_any_numbering(uncounted)
+    expect not numbering.excess(puzzle).negative
+  }
+}
+
+test "a count isn't relied on if every piece can cover zero" {
+  puzzle = reader.read("board\n###\n.#.\npiece domino x2\n##")
+  expect find(puzzle)?.shares == [Integer.from_int(0)]
+}
+
+test "an exact numbering gives way only to one with fewer different numbers" {
+  // An exact numbering exists for the bar, but the solver's has three different numbers.
+  bars = rectangle(10, 10) + "piece I\n####"
+  expect model.has_numbering(reader.read(bars), model.huge_prime)
+  expect summary(bars) == (2, "0 1")
+
+  // Modulo 3, this one has two different numbers too.
+  tee = "board\n###\n.#.\n" + domino
+  expect model.has_numbering(reader.read(tee), 3)
+  expect summary(tee) == (0, "-1 1")
+}
+
+test "the board totals more than the pieces, whichever color it has more of" {
+  puzzle = reader.read("board\n" + each("###\n.#.\n", ".#.\n###\n", "#.\n##\n#.\n") + domino)
+  expect find(puzzle)?.excess(puzzle) == Integer.from_int(2)
+}
+
+test "squares are counted as 1 each, even if the pieces have more of them" {
+  expect summary(rectangle(1, 4) + "piece domino x3\n##") == (0, "1")
 }
