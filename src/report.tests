@@ -9,32 +9,82 @@ fn number_after(text: Str, marker: Str) -> Int? {
   (try rest.words().first()).trim_chars(ascii_set(".,:")).to_int()
 }
 
-fn check_printed_proof(puzzle: Puzzle, text: Str) {
-  modulus = number_after(text, "under it modulo ")
+// The numbers in a printed proof.
+type Proof { weights: Map<Square, Int>, shares: List<Int>, modulus: Int? }
+
+fn Proof.new(puzzle: Puzzle, text: Str) -> Proof {
   rows = text.lines()[2..]
-  var weights = Map<Square, Int>()
-  for (row, column) in puzzle.board {
-    earlier = puzzle.board.count(square => square.0 == row and square.1 < column)
-    weights[(row, column)] = rows[row].words().get(earlier)?.to_int() else panic("a number")
-  }
+  top_row = puzzle.board.keys().filter(square => square.0 == 0)
+  pitch = (rows[0].size - 1) / (top_row[top_row.size - 1].1 + 1)
 
-  var pieces_total = 0
-  for piece in puzzle.pieces {
+  // Each number has to be in its square's own column.
+  weights = Map.of(puzzle.board.keys(), square => {
+    left = 1 + pitch * square.1
+    (square, rows[square.0][left..left + pitch].trim_start().to_int() else panic("a number"))
+  })
+
+  shares = puzzle.pieces.map(piece => {
     line = rows.first_where(line => line.starts_with("  {piece.name} (")) else panic("a line")
-    share = number_after(line, "covers ") else number_after(line, "count as ") else panic("a share")
-    if piece.copies is some(copies) { pieces_total += copies * share } else { expect share == 0 }
-    ways = model.ways_to_lie(puzzle, piece)
-    expect ways.size == (number_after(line, "in all ") else Int(line.contains("only placement")))
-    for way in ways {
-      covered = way.sum(square => weights.get(square) else panic("a square of the board"))
-      expect are_equal(covered, share, modulus)
-    }
+    number_after(line, "covers ") else number_after(line, "count as ") else panic("a share")
+  })
+
+  Proof { weights, shares, modulus: number_after(text, "under it modulo ") }
+}
+
+fn Proof.under(self, squares: [Square]) -> List<Int> {
+  squares.map(square => @weights.get(square) else panic("a square of the board"))
+}
+
+// Returns how a total should be written.
+fn Proof.written(self, total: Int) -> Text {
+  modulus = @modulus else return "{total}"
+  if 0 <= total < modulus { return "{total} modulo {modulus}" }
+  "{total}, which is {total.floor_mod(modulus)} modulo {modulus}"
+}
+
+fn heading_of(piece: Piece) -> Text {
+  supply = if piece.copies is some(copies) { "exactly {copies}" } else { "any number" }
+  moves = match piece.moves {
+    :turns_and_flips => "may be turned and flipped"
+    :turns => "may be turned but not flipped"
+    :fixed => "may not be turned or flipped"
   }
 
-  board_total = weights.values().sum()
-  expect number_after(text, "board totals ") == board_total
-  expect (number_after(text, " = ") else number_after(text, "would total ")) == pieces_total
-  expect not are_equal(board_total, pieces_total, modulus)
+  "  {piece.name} ({supply}, {moves})"
+}
+
+fn check_printed_proof(puzzle: Puzzle, text: Str) {
+  printed = Proof(puzzle, text)
+  grid = text.split_text("Wherever")[0].lines()[2..]
+  expect grid.sum(row => row.words().count()) == puzzle.board.size
+
+  var pieces_total = 0, terms = List<Text>()
+  for index, piece in puzzle.pieces {
+    share = printed.shares[index]
+    if piece.copies is none { expect share == 0 }
+    if piece.copies is some(copies) and share != 0 {
+      pieces_total += copies * share
+      terms.push("{copies} × {share}")
+    }
+
+    ways = model.ways_to_lie(puzzle, piece)
+    expect ways.all(way => are_equal(printed.under(way).sum(), share, printed.modulus))
+    expect text.lines().has(
+      heading_of(piece) + match ways.size {
+        0 => " fits nowhere, so it may as well count as {share}."
+        1 => " covers {share} in its only placement."
+        count => " covers {share} in all {count.with_commas()} placements."
+      }
+    )
+  }
+
+  board_total = printed.weights.values().sum()
+  working = if terms.is_empty() { "" } else { terms.join(" + ") + " = " }
+  expect text.lines().last_items(2) == [
+    "So the pieces of any tiling would total {working}{printed.written(pieces_total)}.",
+    "But the board totals {printed.written(board_total)}.",
+  ]
+  expect not are_equal(board_total, pieces_total, printed.modulus)
 }
 
 fn are_equal(a: Int, b: Int, modulus: Int?) -> Bool {
@@ -120,6 +170,7 @@ test "what's printed for the classics stands up to checking" {
         rectangle(10, 10) + "piece I\n####",
         rectangle(10, 10) + "piece L\n###\n#",
         rectangle(10, 10) + "piece T\n###\n.#",
+        rectangle(9, 5) + "piece Z\n..#\n###\n#",
         rectangle(8, 8) + "piece T\n###\n.#",
         rectangle(4, 5) + tetrominoes,
         rectangle(5, 8) + tetrominoes.replace("x1", "x2"),
@@ -132,4 +183,30 @@ test "the copies of a piece in separate parts can be told apart" {
   puzzle = reader.read(rectangle(1, 4) + "piece A\n#.#")
   expect explain(puzzle, answer.solve(puzzle, 10), 10).contains("│ A/1 │ A/2 │ A/1 │ A/2 │")
   check_printed(reader.read(rectangle(3, 4) + "piece A\n..#\n#.."))
+}
+
+test "the working adds up each counted piece that covers something" {
+  puzzle = reader.read(rectangle(1, 5) + "piece domino x3\n##\npiece bar x2\n###\npiece dot x1\n#")
+  expect explain(puzzle, answer.solve(puzzle, 0), 0)
+    .contains("would total 3 × 2 + 2 × 3 + 1 × 1 = 13.\n")
+}
+
+test "the working is shown with a modulus" {
+  check_printed(reader.read(rectangle(3, 3) + "piece a x3\n#\npiece b x2\n##\npiece c\n###"))
+}
+
+test "the working is shown with negative shares" {
+  puzzle = reader.read(rectangle(1, 3) + "piece a x2\n#\npiece b x1\n##")
+  numbering = Numbering {
+    weights: Map.of(puzzle.board.keys(), square => (square, Integer.from_int(-1))),
+    shares: [Integer.from_int(-1), Integer.from_int(-2)],
+    modulus: none,
+  }
+
+  check_printed_proof(puzzle, explain(puzzle, :impossible(numbering), 0))
+}
+
+test "a large count of placements is exact" {
+  puzzle = reader.read(rectangle(25, 25) + "piece domino\n##")
+  expect explain(puzzle, answer.solve(puzzle, 0), 0).contains(" in all 1,200 placements.")
 }
