@@ -148,15 +148,38 @@ fn check_printed_tiling(puzzle: Puzzle, text: Str) {
   expect regions.keys().flat_map(tile => tile).sorted() == puzzle.board.keys()
 }
 
+// The list has to have a line for each way that a piece can lie, and no other line.
+fn check_printed_list(puzzle: Puzzle, printed: Proof?, text: Str) {
+  var expected = List<Text>()
+  for piece in puzzle.pieces {
+    for way in model.ways_to_lie(puzzle, piece) {
+      var line = "  {piece.name}" + way.map(((row, column)) => " ({row + 1},{column + 1})").join("")
+      if printed is some(numbers) {
+        under = numbers.under(way)
+        line.add(": {under.map(n => "{n}").join(" + ")} = {numbers.written(under.sum())}")
+      }
+
+      expected.push(line)
+    }
+  }
+
+  expect text.lines()[2..].sorted().join("\n") == expected.sorted().join("\n")
+}
+
 fn check_printed(puzzle: Puzzle) {
-  text = explain(puzzle, answer.solve(puzzle, 1_000_000), 1_000_000)
+  solved = answer.solve(puzzle, 1_000_000)
+  text = explain(puzzle, solved, 1_000_000)
+  var printed: Proof? = none
   if text.starts_with("Impossible.") {
     check_printed_proof(puzzle, text)
+    printed = Proof(puzzle, text)
   } else if text.starts_with("Possible.") {
     check_printed_tiling(puzzle, text)
   } else {
     expect text.starts_with("Unknown.") and not model.can_tile(puzzle)
   }
+
+  check_printed_list(puzzle, printed, list_placements(puzzle, solved))
 }
 
 test "what's printed for a small puzzle stands up to checking" (small: SmallPuzzle) {
@@ -209,4 +232,13 @@ test "the working is shown with negative shares" {
 test "a large count of placements is exact" {
   puzzle = reader.read(rectangle(25, 25) + "piece domino\n##")
   expect explain(puzzle, answer.solve(puzzle, 0), 0).contains(" in all 1,200 placements.")
+}
+
+test "the list has the flipped placements just when they're allowed" {
+  (option, count) = each(("", 4), ("no-flips", 2), ("fixed", 1))
+  puzzle = reader.read(rectangle(2, 3) + "piece L {option}\n###\n#")
+  listed = list_placements(puzzle, answer.solve(puzzle, 10))
+  expect listed.count("  L (") == count
+  expect listed.contains("  L (1,1) (1,2) (1,3) (2,1):")
+  expect listed.contains("  L (1,1) (1,2) (1,3) (2,3):") == (option == "")
 }
