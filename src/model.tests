@@ -42,6 +42,44 @@ pub fn SmallPuzzle.text(self) -> Text {
 
 pub fn SmallPuzzle.puzzle(self) -> Puzzle { reader.read(@text()) }
 
+// A board that's cut into up to six pieces, so it can always be tiled. Each cell says whose it is.
+pub data CutPuzzle { cells: [[Owner?; 4]; 4], pieces: [CutPiece; 6], shares_initials: Bool }
+pub data CutPiece { moves: Moves, is_counted: Bool }
+pub type Owner = Int where 0 <= it < 6
+
+fn draw(is_square: fn(Int, Int) -> Bool) -> Text {
+  var text = ""
+  for row in 0..4 {
+    for column in 0..4 {
+      text.add(if is_square(row, column) { "#" } else { "." })
+    }
+
+    text.add("\n")
+  }
+
+  text
+}
+
+// Returns none if the board has no squares.
+pub fn CutPuzzle.puzzle(self) -> Puzzle? {
+  var text = ""
+  for owner, piece in @pieces {
+    if not @cells.any(row => row.any(cell => cell == owner)) { continue }
+    name = if @shares_initials { "p{owner}" } else { "{"abcdef"[owner..owner + 1]}{owner}" }
+    text.add("piece {name} {if piece.is_counted { "x1" } else { "" }} ")
+
+    // A piece is drawn in a pose that takes all of its moves to undo.
+    text.add(match piece.moves {
+      :turns_and_flips => "\n" + draw((row, column) => @cells[column][row] == owner)
+      :turns => "no-flips\n" + draw((row, column) => @cells[column][3 - row] == owner)
+      :fixed => "fixed\n" + draw((row, column) => @cells[row][column] == owner)
+    })
+  }
+
+  if text.is_empty() { return none }
+  reader.read(text + "board\n" + draw((row, column) => @cells[row][column] is not none))
+}
+
 // Returns the heading and drawing of a full rectangular board.
 pub fn rectangle(rows: Size, columns: Size) -> Text {
   "board\n" + ("#".repeat(columns) + "\n").repeat(rows)

@@ -1,6 +1,6 @@
 // Checks what's printed as a reader would: from the text and the puzzle alone.
 import ./answer
-import ./model { SmallPuzzle, rectangle, tetrominoes }
+import ./model { CutPuzzle, SmallPuzzle, rectangle, tetrominoes }
 import ./reader
 
 // Returns the whole number that follows `marker`.
@@ -130,13 +130,23 @@ fn Picture.tile_at(self, board: [Square], start: Square) -> List<Square> {
   reached.sorted()
 }
 
+// Returns the mark that the key under a tiling gives to a piece.
+fn mark_of(piece: Piece, text: Str) -> Text {
+  line = text.lines().first_where(line => line.starts_with("  {piece.name}: ")) else panic("a key")
+  rest = line.cut_text(", marked ").1 else return piece.name
+  rest.cut(',').0
+}
+
 fn check_printed_tiling(puzzle: Puzzle, text: Str) {
+  marks = puzzle.pieces.map(piece => mark_of(piece, text))
+  expect Set.of(marks).size == puzzle.pieces.size
+
   picture = Picture(puzzle, text)
   regions = Set.of(puzzle.board.map(square => picture.tile_at(puzzle.board.keys(), square)))
   var accounted_for = 0
-  for piece in puzzle.pieces {
+  for index, piece in puzzle.pieces {
     tiles =
-      regions.filter(tile => tile.all(square => picture.label(square).cut('/').0 == piece.name))
+      regions.filter(tile => tile.all(square => picture.label(square).cut('/').0 == marks[index]))
     ways = model.ways_to_lie(puzzle, piece)
     expect tiles.all(tile => ways.has(tile))
     expect tiles.size == (piece.copies else tiles.size)
@@ -184,6 +194,13 @@ fn check_printed(puzzle: Puzzle) {
 
 test "what's printed for a small puzzle stands up to checking" (small: SmallPuzzle) {
   check_printed(small.puzzle())
+}
+
+test "a board that was cut into its pieces gets a tiling that reads back" (cut: CutPuzzle) {
+  puzzle = cut.puzzle() else return
+  text = explain(puzzle, answer.solve(puzzle, 1_000_000), 1_000_000)
+  expect text.starts_with("Possible.")
+  check_printed_tiling(puzzle, text)
 }
 
 test "what's printed for the classics stands up to checking" {
@@ -241,4 +258,38 @@ test "the list has the flipped placements just when they're allowed" {
   expect listed.count("  L (") == count
   expect listed.contains("  L (1,1) (1,2) (1,3) (2,1):")
   expect listed.contains("  L (1,1) (1,2) (1,3) (2,3):") == (option == "")
+}
+
+test "twelve pieces with one initial are numbered from 1 to 12" {
+  var text = rectangle(6, 10)
+  for index, drawing in model.pentominoes { text.add("piece p{index} x1\n{drawing}\n") }
+  puzzle = reader.read(text)
+  printed = explain(puzzle, answer.solve(puzzle, 1_000_000), 1_000_000)
+  check_printed_tiling(puzzle, printed)
+  expect puzzle.pieces.map(piece => mark_of(piece, printed)) == List.filled_by(12, n => "{n + 1}")
+}
+
+test "the key gives each piece's copies and mark, even if its name is a number" {
+  pieces = "piece 2 x1\n#\npiece 22 x2\n#.#\npiece 3 x1\n##\npiece unused\n##\n##"
+  puzzle = reader.read(rectangle(1, 7) + pieces)
+  printed = explain(puzzle, answer.solve(puzzle, 100), 100)
+  check_printed_tiling(puzzle, printed)
+  expect printed.lines().last_items(4) == [
+    "  2: 1 copy, marked 1",
+    "  22: 2 copies, marked 2, with the copy's number on each part",
+    "  3: 1 copy",
+    "  unused: 0 copies, marked 4",
+  ]
+}
+
+test "only a piece in separate parts has its copies numbered" {
+  (drawing, is_numbered) = each(
+    ("###\n#.#", false),
+    ("#.#\n###", false),
+    (".#\n##", false),
+    ("#.\n.#", true),
+    ("##.#", true),
+  )
+  puzzle = reader.read("board\n{drawing}\npiece A\n{drawing}")
+  expect explain(puzzle, answer.solve(puzzle, 10), 10).contains("A/1") == is_numbered
 }
