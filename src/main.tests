@@ -25,6 +25,7 @@ test "bad input is reported, with exit code 2" with scenarios {
   with_tool(() => {
     expect run_command("x") == refused("\"x\": no such file or folder")
     expect run_command("", input: "") == refused("there's no 'board' heading")
+    expect run_command("", input: "board\n#") == refused("there's no 'piece' heading")
     expect run_command("", input: strip + "board\n#") == refused("line 5: there's already a board")
     expect run_command("strip --steps -1") == refused("--steps must be at least 0 (see --help)")
     write_file("binary", [u8(0xff)])

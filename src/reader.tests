@@ -43,6 +43,88 @@ test "any drawing reads back as the squares that were drawn" (cells: [[Bool; 4];
   expect read(text).board.keys() == drawn
 }
 
+type Cells = [[Bool; 3]; 3] where it.any(row => row.has(true))
+type Margin = Int where 0 <= it <= 2
+type Style = plain | spaces | commented | interrupted
+
+// A drawing, and how it's written down.
+data Sketch { cells: Cells, margin: Margin, style: Style, has_blank_after: Bool }
+data PieceSketch { sketch: Sketch, moves: Moves, copies: Copies?, has_count_first: Bool }
+
+fn Sketch.text(self, heading: Str) -> Text {
+  ending = match @style {
+    :plain => "\n"
+    :spaces => " \t\n"
+    :commented => "// ## piece x2\n"
+    :interrupted => "\n  // #\n"
+  }
+
+  var text = heading + ending
+  for row in @cells {
+    gap = if @style == :spaces and row.has(true) { " " } else { "." }
+    text.add(gap.repeat(@margin) + row.map(cell => if cell { "#" } else { gap }).join("") + ending)
+  }
+
+  if @has_blank_after { text + "\n" } else { text }
+}
+
+fn Sketch.squares(self) -> List<Square> {
+  top = @cells.find_where(row => row.has(true)) else panic("there's a square")
+  left = @cells.filter_map(row => row.find(true)).min() else panic("there's a square")
+  var squares = List<Square>()
+  for row in top..3 {
+    for column in left..3 {
+      if @cells[row][column] { squares.push((row - top, column - left)) }
+    }
+  }
+
+  squares
+}
+
+fn PieceSketch.text(self, name: Str) -> Text {
+  count = if @copies is some(copies) { " x{copies}" } else { "" }
+  moves = match @moves {
+    :turns_and_flips => ""
+    :turns => " no-flips"
+    :fixed => " fixed"
+  }
+
+  @sketch.text("piece {name}" + if @has_count_first { count + moves } else { moves + count })
+}
+
+test "a whole puzzle reads back as it was drawn, however it's laid out" (
+  board: Sketch,
+  pieces: [PieceSketch; 4],
+  board_at: u8,
+  is_from_windows: Bool,
+) {
+  names = ["board", "x2b", "Long-name_9", "X"]
+  var parts = List.filled_by(4, at => pieces[at].text(names[at]))
+  parts.insert(Int(board_at) % 5, board.text("board"))
+  puzzle = read(parts.join("").replace("\n", if is_from_windows { "\r\n" } else { "\n" }))
+  expect puzzle.board.keys() == board.squares()
+  expect puzzle.pieces == List.filled_by(4, at => Piece {
+    name: names[at],
+    shape: pieces[at].sketch.squares(),
+    moves: pieces[at].moves,
+    copies: pieces[at].copies,
+  })
+}
+
+test "any other character in a row or a name is refused, at its line" {
+  char = "{Char(u8(each(0..256)))}"
+  if char is not "#" | "." | " " | "\n" {
+    expect read("piece a\n#\n\n// Note\nboard\n#{char}#") fails :at_line(6, _)
+  }
+
+  allowed = "abcdefghijklmnopqrstuvwxyzABCDEFGHIJKLMNOPQRSTUVWXYZ0123456789-_"
+  if allowed.contains(char) {
+    expect read("board\n#\npiece a{char}b\n#").pieces[0].name == "a{char}b"
+  } else if char != "\n" {
+    expect read("board\n#\npiece a{char}b\n#") fails :at_line(3, _)
+  }
+}
+
 expect read("") fails :no_board
 expect read("board\n#") fails :no_pieces
 expect read("##") fails :at_line(1, :row_alone)
@@ -59,6 +141,13 @@ expect read("piece a\n#\npiece a\n#") fails :at_line(3, :repeated_name)
 expect read("piece a flips\n#") fails :at_line(1, :unknown_option)
 expect read("piece a x1 x2\n#") fails :at_line(1, :repeated_option)
 expect read("piece a fixed no-flips\n#") fails :at_line(1, :repeated_option)
+expect read("piece a no-flips fixed\n#") fails :at_line(1, :repeated_option)
+expect read("piece a x2 fixed x2\n#") fails :at_line(1, :repeated_option)
+expect read("piece a 2\n#") fails :at_line(1, :unknown_option)
+expect read("piece a fixed x2 flips\n#") fails :at_line(1, :unknown_option)
+expect read("board\n#\n  \n#") fails :at_line(4, :row_alone)
+expect read("board\n\n#") fails :at_line(3, :row_alone)
+expect read("piece a\n#") fails :no_board
 
 test "an option isn't taken for a name" {
   expect read("piece {each("x2", "fixed", "no-flips")}\n#") fails :at_line(1, :missing_name)
