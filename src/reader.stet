@@ -3,6 +3,7 @@ import ./puzzle { Copies, Moves, Piece, Puzzle, Square }
 
 pub table Problem | message: Str {
   unknown_line    | "expected 'board', 'piece NAME', or a row of '#', '.' and spaces"
+  lone_return     | "there's a carriage return inside this line (end each line with LF or CR LF)"
   row_alone       | "this row has no heading (a blank line ends a drawing, so draw an empty row as '.')"
   empty_drawing   | "there's no '#' in the drawing under this heading"
   second_board    | "there's already a board"
@@ -59,6 +60,9 @@ fn sections(text: Str) -> List<Section> {
   var next_row: Int? = none  // This is none between drawings.
   for index, whole_line in text.trim_prefix("\u{feff}").lines() {
     line_number = index + 1
+
+    // An editor may show this as a line break, and a comment would then hide the next line.
+    if whole_line.trim_end().has('\r') { fail Mistake.at_line(line_number, :lone_return) }
     (uncommented, comment) = whole_line.cut_text("//")
     line = uncommented.trim_end()
     if line.is_empty() {

@@ -29,6 +29,12 @@ test "a file from Windows reads the same" {
   expect read("\u{feff}" + sample.replace("\n", "\r\n")) == read(sample)
 }
 
+test "a lone carriage return can't hide a row in a comment" {
+  expect read("board\n## // The top row.\r#\npiece domino\n##") fails :at_line(2, :lone_return)
+  expect read(sample.replace("\n", "\r")) fails :at_line(1, :lone_return)
+  expect read(sample.replace("\n", "\r\r\n")) == read(sample)
+}
+
 test "any drawing reads back as the squares that were drawn" (cells: [[Bool; 4]; 3]) {
   var text = "piece dot\n#\nboard\n#\n", drawn: List<Square> = [(0, 0)]
   for row, line in cells {
