@@ -1,4 +1,6 @@
 // Where a piece may lie on the board.
+part proofs/placements
+
 import ./puzzle { Moves, Puzzle, Shape, Square }
 
 pub type QuarterTurns = Int where 0 <= it <= 3
@@ -125,22 +127,69 @@ pub fn all_legal(puzzle: Puzzle) -> List<Placement> {
   found
 }
 
+// Returns a piece's squares in reading order, slid so that the first of them is at (0, 0).
+fn look(shape: Shape, pose: Pose) -> List<Square> {
+  claim result.is_sorted() and is_permutation(result, at_origin(shape, pose))
+
+  (top, left) = place(shape, pose, (0, 0)).min() else panic("a shape has a square")
+  prove (top, left) == corner(shape, pose)
+  place(shape, pose, (-top, -left)).sorted()
+}
+
 // Returns the poses that give a piece each of its looks once.
 fn distinct_poses(shape: Shape, moves: Moves) -> List<Pose> {
-  var looks = Set<List<Square>>()
-  var poses = List<Pose>()
-  for pose in every_pose() {
-    squares = place(shape, pose, (0, 0)).sorted()
-    (top, left) = squares[0]
-    look = squares.map(((row, column)) => (row - top, column - left))
-    if allows(moves, pose) and looks.add(look) { poses.push(pose) }
+  claim every pose in result { allows(moves, pose) }
+  claim every pose: Pose {
+    if allows(moves, pose) {
+      any kept in result { look_alike(shape, kept, pose) }
+    }
+  }
+
+  var looks = List<List<Square>>(), poses = List<Pose>()
+  all_poses = every_pose()
+  for at, pose in all_poses {
+    invariant looks.size == poses.size
+    invariant every kept in poses { allows(moves, kept) }
+    invariant every i in 0..poses.size { is_permutation(looks[i], at_origin(shape, poses[i])) }
+    invariant every done in all_poses[..at] {
+      if allows(moves, done) {
+        any kept in poses { look_alike(shape, kept, done) }
+      }
+    }
+
+    squares = look(shape, pose)
+    if allows(moves, pose) and not looks.has(squares) {
+      looks.push(squares)
+      poses.push(pose)
+    }
   }
 
   poses
 }
 
+// Says whether two placements put the same piece on the same squares.
+pub spec fn lie_alike(puzzle: Puzzle, a: Placement, b: Placement) -> Bool {
+  a.piece == b.piece and is_permutation(squares_under(puzzle, a), squares_under(puzzle, b))
+}
+
 // Lists the legal placements, with just one for each set of squares that a piece can cover.
 pub fn distinct(puzzle: Puzzle) -> List<Placement> {
+  claim every listed in result { is_legal(puzzle, listed) }
+  claim every placement: Placement {
+    if is_legal(puzzle, placement) {
+      any listed in result { lie_alike(puzzle, listed, placement) }
+    }
+  }
+
   poses = puzzle.pieces.map(piece => distinct_poses(piece.shape, piece.moves))
-  all_legal(puzzle).filter(placement => poses[placement.piece].has(placement.pose))
+  listed = all_legal(puzzle).filter(placement => poses[placement.piece].has(placement.pose))
+  prove every placement: Placement {
+    if is_legal(puzzle, placement) {
+      any other in listed { lie_alike(puzzle, other, placement) }
+    }
+  } by {
+    has_stand_in(puzzle, placement, poses[placement.piece], listed)
+  }
+
+  listed
 }

@@ -1,0 +1,93 @@
+// Why one pose for each look is enough: poses that look alike cover the same squares, once they're
+// slid so that their corners meet.
+part of placements
+
+// The first of some squares in reading order.
+spec fn earliest(squares: [Square]) -> Square {
+  claim squares.size == 0 or squares.has(result)
+  claim every square in squares { result <= square }
+
+  last = squares.last() else return (0, 0)
+  before = earliest(squares[..squares.size - 1])
+  if squares.size == 1 or last < before { last } else { before }
+}
+
+// The first of a posed piece's squares in reading order, when its anchor is (0, 0).
+spec fn corner(shape: [Square], pose: Pose) -> Square { earliest(covered(shape, pose, (0, 0))) }
+
+// The squares under a piece whose corner is at `spot`.
+spec fn at_spot(shape: [Square], pose: Pose, spot: Square) -> [Square] {
+  (top, left) = corner(shape, pose)
+  covered(shape, pose, (spot.0 - top, spot.1 - left))
+}
+
+spec fn at_origin(shape: [Square], pose: Pose) -> [Square] { at_spot(shape, pose, (0, 0)) }
+
+spec fn look_alike(shape: [Square], a: Pose, b: Pose) -> Bool {
+  is_permutation(at_origin(shape, a), at_origin(shape, b))
+}
+
+spec fn slid(squares: [Square], down: Int, across: Int) -> [Square] {
+  squares.map(square => (square.0 + down, square.1 + across))
+}
+
+proof fn slide_anchor(shape: [Square], pose: Pose, anchor: Square, down: Int, across: Int) {
+  claim covered(shape, pose, (anchor.0 + down, anchor.1 + across))
+    == slid(covered(shape, pose, anchor), down, across)
+}
+
+// Two poses that cover the same squares still do when both are slid the same way.
+proof fn slide_both(
+  shape: [Square],
+  a: Pose,
+  b: Pose,
+  from_a: Square,
+  from_b: Square,
+  down: Int,
+  across: Int,
+) {
+  require is_permutation(covered(shape, a, from_a), covered(shape, b, from_b))
+  claim is_permutation(
+    covered(shape, a, (from_a.0 + down, from_a.1 + across)),
+    covered(shape, b, (from_b.0 + down, from_b.1 + across)),
+  )
+
+  slide_anchor(shape, a, from_a, down, across)
+  slide_anchor(shape, b, from_b, down, across)
+  permutation_map(
+    covered(shape, a, from_a),
+    covered(shape, b, from_b),
+    square => (square.0 + down, square.1 + across),
+  )
+}
+
+proof fn has_stand_in(puzzle: Puzzle, placement: Placement, poses: [Pose], listed: [Placement]) {
+  require is_legal(puzzle, placement)
+  require every pose in poses { allows(puzzle.pieces[placement.piece].moves, pose) }
+  require any kept in poses {
+    look_alike(puzzle.pieces[placement.piece].shape, kept, placement.pose)
+  }
+
+  require every p: Placement {
+    if is_legal(puzzle, p) and p.piece == placement.piece and poses.has(p.pose) { listed.has(p) }
+  }
+
+  claim any other in listed { lie_alike(puzzle, other, placement) }
+
+  shape = puzzle.pieces[placement.piece].shape
+  if poses.first_where(kept => look_alike(shape, kept, placement.pose)) is some(pose) {
+    (from, to) = (corner(shape, placement.pose), corner(shape, pose))
+    (down, across) = (placement.anchor.0 + from.0, placement.anchor.1 + from.1)
+    slide_both(shape, pose, placement.pose, (-to.0, -to.1), (-from.0, -from.1), down, across)
+    squares = covered(shape, pose, (down - to.0, across - to.1))
+    prove is_permutation(squares, squares_under(puzzle, placement))
+    prove every square in squares { puzzle.board.has(square) }
+    prove squares[0] == (down - to.0, across - to.1)
+    prove puzzle.board.has(squares[0])
+    other = Placement { piece: placement.piece, pose, anchor: squares[0] }
+    prove squares_under(puzzle, other) == squares
+    prove is_legal(puzzle, other)
+    prove listed.has(other)
+    prove lie_alike(puzzle, other, placement)
+  }
+}
