@@ -88,7 +88,7 @@ pub fn Placement.fits(self, puzzle: Puzzle) -> Bool {
 }
 
 fn every_pose() -> List<Pose> {
-  claim every pose: Pose { result.has(pose) }
+  claim every pose: Pose { result.count_of(pose) == 1 }
 
   List.filled_by(8, index => Pose { is_flipped: index >= 4, quarter_turns: index % 4 })
 }
@@ -97,6 +97,8 @@ fn legal_in_pose(puzzle: Puzzle, piece: Size, pose: Pose) -> List<Placement> {
   claim every p: Placement {
     result.has(p) == (is_legal(puzzle, p) and p.piece == piece and p.pose == pose)
   }
+
+  claim every p: Placement { result.count_of(p) <= 1 }
 
   // The first square lands on the anchor, so only the board's squares can be anchors.
   prove every p: Placement {
@@ -109,6 +111,7 @@ fn legal_in_pose(puzzle: Puzzle, piece: Size, pose: Pose) -> List<Placement> {
 // Lists every legal placement. A symmetrical piece covers the same squares in several of them.
 pub fn all_legal(puzzle: Puzzle) -> List<Placement> {
   claim every placement: Placement { result.has(placement) == is_legal(puzzle, placement) }
+  claim every placement: Placement { result.count_of(placement) <= 1 }
 
   var found = List<Placement>()
   poses = every_pose()
@@ -120,6 +123,8 @@ pub fn all_legal(puzzle: Puzzle) -> List<Placement> {
             and (p.piece < piece or p.piece == piece and poses[..at].has(p.pose)))
       }
 
+      invariant every p: Placement { found.count_of(p) <= 1 }
+
       found.append(legal_in_pose(puzzle, piece, pose))
     }
   }
@@ -129,7 +134,7 @@ pub fn all_legal(puzzle: Puzzle) -> List<Placement> {
 
 // Returns a piece's squares in reading order, slid so that the first of them is at (0, 0).
 fn look(shape: Shape, pose: Pose) -> List<Square> {
-  claim result.is_sorted() and is_permutation(result, at_origin(shape, pose))
+  claim in_reading_order(result) and is_permutation(result, at_origin(shape, pose))
 
   (top, left) = place(shape, pose, (0, 0)).min() else panic("a shape has a square")
   prove (top, left) == corner(shape, pose)
@@ -145,12 +150,25 @@ fn distinct_poses(shape: Shape, moves: Moves) -> List<Pose> {
     }
   }
 
+  claim every a in result {
+    every b in result {
+      if look_alike(shape, a, b) { a == b }
+    }
+  }
+
   var looks = List<List<Square>>(), poses = List<Pose>()
   all_poses = every_pose()
   for at, pose in all_poses {
     invariant looks.size == poses.size
     invariant every kept in poses { allows(moves, kept) }
     invariant every i in 0..poses.size { is_permutation(looks[i], at_origin(shape, poses[i])) }
+    invariant every kept in looks { in_reading_order(kept) }
+    invariant every a in poses {
+      every b in poses {
+        if look_alike(shape, a, b) { a == b }
+      }
+    }
+
     invariant every done in all_poses[..at] {
       if allows(moves, done) {
         any kept in poses { look_alike(shape, kept, done) }
@@ -159,6 +177,10 @@ fn distinct_poses(shape: Shape, moves: Moves) -> List<Pose> {
 
     squares = look(shape, pose)
     if allows(moves, pose) and not looks.has(squares) {
+      prove every i in 0..poses.size { not look_alike(shape, poses[i], pose) } by {
+        one_reading_order(looks[i], at_origin(shape, poses[i]), squares, at_origin(shape, pose))
+      }
+
       looks.push(squares)
       poses.push(pose)
     }
@@ -181,6 +203,14 @@ pub fn distinct(puzzle: Puzzle) -> List<Placement> {
     }
   }
 
+  claim every a in result {
+    every b in result {
+      if lie_alike(puzzle, a, b) { a == b }
+    }
+  }
+
+  claim every listed in result { result.count_of(listed) == 1 }
+
   poses = puzzle.pieces.map(piece => distinct_poses(piece.shape, piece.moves))
   listed = all_legal(puzzle).filter(placement => poses[placement.piece].has(placement.pose))
   prove every placement: Placement {
@@ -189,6 +219,14 @@ pub fn distinct(puzzle: Puzzle) -> List<Placement> {
     }
   } by {
     has_stand_in(puzzle, placement, poses[placement.piece], listed)
+  }
+
+  prove every a in listed {
+    every b in listed {
+      if lie_alike(puzzle, a, b) { a == b }
+    }
+  } by {
+    same_look_and_spot(puzzle.pieces[a.piece].shape, a, b)
   }
 
   listed

@@ -91,3 +91,40 @@ proof fn has_stand_in(puzzle: Puzzle, placement: Placement, poses: [Pose], liste
     prove lie_alike(puzzle, other, placement)
   }
 }
+
+proof fn earliest_slides(squares: [Square], down: Int, across: Int) {
+  require squares.size > 0
+  claim earliest(slid(squares, down, across))
+    == (earliest(squares).0 + down, earliest(squares).1 + across)
+}
+
+proof fn earliest_ignores_order(a: [Square], b: [Square]) {
+  require is_permutation(a, b), a.size > 0
+  claim earliest(a) == earliest(b)
+}
+
+// Placements on the same squares have their corners on the same square, and so they look alike.
+proof fn same_look_and_spot(shape: Shape, a: Placement, b: Placement) {
+  require is_permutation(covered(shape, a.pose, a.anchor), covered(shape, b.pose, b.anchor))
+  claim look_alike(shape, a.pose, b.pose)
+  claim if a.pose == b.pose { a.anchor == b.anchor }
+
+  slide_anchor(shape, a.pose, (0, 0), a.anchor.0, a.anchor.1)
+  slide_anchor(shape, b.pose, (0, 0), b.anchor.0, b.anchor.1)
+  earliest_slides(covered(shape, a.pose, (0, 0)), a.anchor.0, a.anchor.1)
+  earliest_slides(covered(shape, b.pose, (0, 0)), b.anchor.0, b.anchor.1)
+  earliest_ignores_order(covered(shape, a.pose, a.anchor), covered(shape, b.pose, b.anchor))
+  (top, left) = earliest(covered(shape, a.pose, a.anchor))
+  slide_both(shape, a.pose, b.pose, a.anchor, b.anchor, -top, -left)
+}
+
+spec fn in_reading_order(squares: [Square]) -> Bool { squares.sorted((a, b) => a < b) }
+
+// Lists of the same squares are equal once they're in reading order.
+proof fn one_reading_order(sorted_a: [Square], a: [Square], sorted_b: [Square], b: [Square]) {
+  require in_reading_order(sorted_a), is_permutation(sorted_a, a)
+  require in_reading_order(sorted_b), is_permutation(sorted_b, b)
+  claim if is_permutation(a, b) { sorted_a == sorted_b }
+
+  if is_permutation(a, b) { permutation_sorted(sorted_a, sorted_b, (x, y) => x < y) }
+}
