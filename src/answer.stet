@@ -9,6 +9,15 @@ import ./weighing
 pub type SearchEnd = exhausted | out_of_steps
 pub type Answer = impossible(Numbering) | tiled(List<Placement>) | unknown(SearchEnd)
 
+// What has to be true of an answer before it's shown. "Unknown" asserts nothing.
+pub spec fn is_right(puzzle: Puzzle, answer: Answer) -> Bool {
+  match answer {
+    :impossible(found) => is_proof(puzzle, found)
+    :tiled(tiles) => is_tiling(puzzle, tiles)
+    :unknown(_) => true
+  }
+}
+
 pub fn solve(puzzle: Puzzle, max_steps: Int) -> Answer {
   claim if result is :impossible(found) { is_proof(puzzle, found) }
   claim if result is :impossible(_) {

@@ -1,6 +1,6 @@
 // Puts an answer into words.
 import big { Integer }
-import ./answer { Answer, SearchEnd }
+import ./answer { Answer, SearchEnd, is_right }
 import ./drawing { Tile }
 import ./modular
 import ./numbering { Numbering }
@@ -8,6 +8,11 @@ import ./placements { Placement }
 import ./puzzle { Piece, Puzzle, Shape, Square }
 
 pub fn explain(puzzle: Puzzle, answer: Answer, max_steps: Int) -> Text {
+  proved require is_right(puzzle, answer)
+  claim result.starts_with("Impossible.") == (answer is :impossible(_))
+  claim result.starts_with("Possible.") == (answer is :tiled(_))
+  claim result.starts_with("Unknown.") == (answer is :unknown(_))
+
   match answer {
     :impossible(numbering) => explain_proof(puzzle, numbering)
     :tiled(tiles) => explain_tiling(puzzle, tiles)
@@ -16,6 +21,8 @@ pub fn explain(puzzle: Puzzle, answer: Answer, max_steps: Int) -> Text {
 }
 
 fn explain_proof(puzzle: Puzzle, numbering: Numbering) -> Text {
+  claim result.starts_with("Impossible.")
+
   var text = "Impossible. Number the squares like this:\n\n"
   text.add(drawing.numbered(puzzle.board, numbering.weights))
   text.add("\nWherever a piece lies, add up the numbers under it{modulo(numbering)}:\n")
@@ -64,6 +71,8 @@ fn pieces_total(puzzle: Puzzle, numbering: Numbering) -> Text {
 }
 
 fn explain_tiling(puzzle: Puzzle, tiles: [Placement]) -> Text {
+  claim result.starts_with("Possible.")
+
   labels = labels_for(puzzle.pieces)
   var drawn = List<Tile>(), key = ""
   for index, piece in puzzle.pieces {
@@ -102,6 +111,8 @@ fn labels_for(pieces: [Piece]) -> List<Text> {
 }
 
 fn explain_unknown(end: SearchEnd, max_steps: Int) -> Text {
+  claim result.starts_with("Unknown.")
+
   search = match end {
     :exhausted =>
       "The search ran out of things to try, but that's no reason that readers can check."
@@ -121,6 +132,8 @@ fn explain_unknown(end: SearchEnd, max_steps: Int) -> Text {
 // Lists the squares under every placement, with the sum that a reader should get if there's a
 // proof.
 pub fn list_placements(puzzle: Puzzle, answer: Answer) -> Text {
+  proved require is_right(puzzle, answer)
+
   var text = "\nEvery placement, as (row,column) from 1 at the top left:\n"
   for placement in placements.distinct(puzzle) {
     squares = placement.squares(puzzle).sorted()
