@@ -105,6 +105,11 @@ fn is_connected(shape: Shape) -> Bool {
 
 // Pieces go by their initials, or are numbered if those don't tell them apart.
 fn labels_for(pieces: [Piece]) -> List<Text> {
+  claim result.size == pieces.size
+  claim every later in 0..pieces.size {
+    every earlier in 0..later { result[earlier] != result[later] }
+  }
+
   initials: List<Text> = pieces.map(piece => piece.name.first_bytes(1))
   if Set.of(initials).size == pieces.size { return initials }
   List.filled_by(pieces.size, index => "{index + 1}")
