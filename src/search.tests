@@ -1,4 +1,4 @@
-import ./model { SmallPuzzle, rectangle, tetrominoes }
+import ./model { CutPuzzle, SmallPuzzle, rectangle, tetrominoes }
 import ./reader
 import ./tiling
 
@@ -34,4 +34,78 @@ test "the bound is the number of pieces that may be laid" {
 
 test "a tiling is found whenever trying everything finds one" (small: SmallPuzzle) {
   expect (outcome(small.text()) is :found(_)) == model.can_tile(small.puzzle())
+}
+
+test "a counted piece that fits nowhere ends the search before it starts" {
+  expect outcome(rectangle(1, 6) + "piece dot\n#\npiece box x1\n##\n##", 0) is :exhausted
+}
+
+// Works out the state again from the pieces that are laid, and compares it.
+fn check_state(puzzle: Puzzle, options: Options, state: State, laid: [Size]) {
+  tiles = laid.map(option => options.all[option])
+  covered = tiles.flat_map(tile => tile.squares)
+  left = List.filled_by(
+    puzzle.pieces.size,
+    index => puzzle.pieces[index].copies.map(n => n - tiles.count(tile => tile.piece == index)),
+  )
+  is_open = options.all.map(
+    option => left[option.piece] != 0 and not option.squares.any(square => covered.has(square))
+  )
+
+  var at_square = List.filled(puzzle.board.size, 0), for_piece = List.filled(left.size, 0)
+  for index, option in options.all {
+    if not is_open[index] { continue }
+    for_piece[option.piece] += 1
+    for square in option.squares { at_square[square] += 1 }
+  }
+
+  var needed = 0, lacks_places = false
+  for index, piece in puzzle.pieces {
+    needed += (left[index] else 0) * piece.shape.size
+    if (left[index] else 0) > for_piece[index] { lacks_places = true }
+  }
+
+  expect state.is_covered == List.filled_by(puzzle.board.size, square => covered.has(square))
+  expect state.is_open == is_open and state.copies_left == left
+  expect state.open_at_square == at_square and state.open_for_piece == for_piece
+  expect state.spare_area == puzzle.board.size - covered.size - needed
+  expect state.is_short_of_room() == (lacks_places or needed > puzzle.board.size - covered.size)
+}
+
+type Move = lay(u8) | take_up
+
+fn check_moves(puzzle: Puzzle, moves: [Move]) {
+  options = Options(puzzle, placements.distinct(puzzle))
+  var state = State(puzzle, options, area_beyond_counts(puzzle) else return)
+  var laid = List<(Size, Size)>()  // Each option, and how many were closed before it.
+  for move in moves {
+    open = List.filled_by(options.all.size, at => Size(at)).filter(at => state.is_open[at])
+    match move {
+      :lay(choice) => if not open.is_empty() {
+        option = open[Int(choice) % open.size]
+        laid.push((option, state.closed.size))
+        state.lay(options, option)
+      }
+      :take_up => if laid.pop() is some((option, closed_before)) {
+        state.take_up(options, option, closed_before)
+      }
+    }
+
+    check_state(puzzle, options, state, laid.map(entry => entry.0))
+  }
+}
+
+test "the running counts stay right as pieces are laid and taken up" (
+  small: SmallPuzzle,
+  cut: CutPuzzle,
+  moves: [Move; 8],
+) {
+  check_moves(small.puzzle(), moves)
+  if cut.puzzle() is some(puzzle) { check_moves(puzzle, moves) }
+}
+
+test "a filler that takes the area of the counted pieces is a dead end" {
+  // The bar goes first, and leaves two places for the dominoes, but only three squares.
+  puzzle = reader.read(rectangle(1, 6) + "piece bar\n###\npiece domino x2\n##")
+  check_moves(puzzle, [:lay(0), :take_up])
 }
