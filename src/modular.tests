@@ -82,3 +82,12 @@ test "a power of a prime can solve what the prime can't" {
   expect linear.solve(Modular { modulus: 4 }, system) == [1]
   expect linear.solve(Modular { modulus: 8 }, system) == [2]
 }
+
+test "the solution with the fewest different values is chosen, and then the most zeros" {
+  // Either the first two unknowns are opposite, or the last three are equal.
+  mixed = System { equations: [[0, 1], [2, 3, 3], [3, 4, 4]], multiplicities: [1, 0, 1, 0, 0] }
+  expect linear.solve(Modular { modulus: 3 }, mixed) == [0, 0, 1, 1, 1]
+
+  uneven = System { equations: [[0, 1]], multiplicities: [1, 0, 1] }
+  expect linear.solve(Modular { modulus: 2 }, uneven) == [0, 0, 1]
+}
