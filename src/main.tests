@@ -110,6 +110,8 @@ test "an unknown answer says how the search ended, and exits with 1" with scenar
   with_tool(() => {
     expect run_command("--steps 1", input: rectangle(2, 2) + "piece domino\n##")
       == unknown("The search stopped after 1 step. To go on longer, raise --steps.")
+    expect run_command("--steps 2", input: rectangle(2, 3) + "piece domino\n##")
+      == unknown("The search stopped after 2 steps. To go on longer, raise --steps.")
     expect run_command("", input: rectangle(3, 3) + "piece L\n##\n#") == unknown(
       "The search ran out of things to try, but that's no reason that readers can check."
     )
@@ -126,6 +128,9 @@ test "--placements lists each one after the answer" with scenarios {
         + "  domino (1,2) (1,3): 1 + 1 = 2, which is 0 modulo 2\n"
     expect run_command("--placements", input: rectangle(2, 1) + "piece domino\n##").stdout
       .ends_with("marked d\n{heading}  domino (1,1) (2,1)\n")
+    gave_up = run_command("--placements --steps 0", input: rectangle(2, 1) + "piece domino\n##")
+    expect gave_up.exit_code == 1
+    expect gave_up.stdout.ends_with("raise --steps.\n{heading}  domino (1,1) (2,1)\n")
   })
 }
 

@@ -201,6 +201,15 @@ test "a board that was cut into its pieces gets a tiling that reads back" (cut: 
   text = explain(puzzle, answer.solve(puzzle, 1_000_000), 1_000_000)
   expect text.starts_with("Possible.")
   check_printed_tiling(puzzle, text)
+  for index, piece in puzzle.pieces {
+    expected = if cut.shares_initials and puzzle.pieces.size > 1 {
+      "{index + 1}"
+    } else {
+      "{piece.name[..1]}"
+    }
+
+    expect mark_of(piece, text) == expected
+  }
 }
 
 test "what's printed for the classics stands up to checking" {
@@ -223,6 +232,7 @@ test "the copies of a piece in separate parts can be told apart" {
   puzzle = reader.read(rectangle(1, 4) + "piece A\n#.#")
   expect explain(puzzle, answer.solve(puzzle, 10), 10).contains("│ A/1 │ A/2 │ A/1 │ A/2 │")
   check_printed(reader.read(rectangle(3, 4) + "piece A\n..#\n#.."))
+  check_printed(reader.read(rectangle(6, 4) + "piece A fixed\n#.#"))  // This has twelve copies.
 }
 
 test "the working adds up each counted piece that covers something" {
@@ -249,6 +259,7 @@ test "the working is shown with negative shares" {
 test "a large count of placements is exact" {
   puzzle = reader.read(rectangle(25, 25) + "piece domino\n##")
   expect explain(puzzle, answer.solve(puzzle, 0), 0).contains(" in all 1,200 placements.")
+  expect list_placements(puzzle, answer.solve(puzzle, 0)).count("  domino (") == 1200
 }
 
 test "the list has the flipped placements just when they're allowed" {

@@ -66,6 +66,11 @@ test "each modulus is tried with the counts too" {
   expect summary(needing(modulus) + "piece dot x{modulus}\n#")?.0 == modulus
 }
 
+test "fractions are tried with the counts, when no modulus will do" {
+  // Every modulus divides this count, and the domino fits nowhere.
+  expect summary("board\n#\npiece dot\n#\npiece domino x144403552893600\n##")?.0 == 0
+}
+
 // Checks that there's a valid numbering just when the model says so, and that a modulus that was
 // solved for without counts is the smallest.
 fn compare_with_model(puzzle: Puzzle) {

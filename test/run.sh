@@ -43,8 +43,14 @@ rows() {
 check 0 'But the board totals 2.' large
 { echo board; rows 200 200; printf 'piece domino\n##\n'; } > large
 check 0 'domino: 20,000 copies' large
+check 0 'domino: 20,000 copies' --steps 20000 large
+check 1 'stopped after 19,999 steps' --steps 19999 large
 { echo board; rows 102 102; printf 'piece T\n###\n.#\n'; } > large
 check 0 'which is 4 modulo 8.' large
+
+# T tetrominoes can't tile this, but no numbering says so, and the search runs to its default bound.
+{ echo board; rows 24 22; printf 'piece T\n###\n.#\n'; } > large
+check 1 'stopped after 1,000,000 steps' large
 
 if [ -w /dev/full ]; then
   code=0
