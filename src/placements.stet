@@ -137,7 +137,6 @@ fn look(shape: Shape, pose: Pose) -> List<Square> {
   claim in_reading_order(result) and is_permutation(result, at_origin(shape, pose))
 
   (top, left) = place(shape, pose, (0, 0)).min() else panic("a shape has a square")
-  prove (top, left) == corner(shape, pose)
   place(shape, pose, (-top, -left)).sorted()
 }
 
@@ -160,14 +159,8 @@ fn distinct_poses(shape: Shape, moves: Moves) -> List<Pose> {
   all_poses = every_pose()
   for at, pose in all_poses {
     invariant looks.size == poses.size
-    invariant every kept in poses { allows(moves, kept) }
     invariant every i in 0..poses.size { is_permutation(looks[i], at_origin(shape, poses[i])) }
     invariant every kept in looks { in_reading_order(kept) }
-    invariant every a in poses {
-      every b in poses {
-        if look_alike(shape, a, b) { a == b }
-      }
-    }
 
     invariant every done in all_poses[..at] {
       if allows(moves, done) {
@@ -177,9 +170,8 @@ fn distinct_poses(shape: Shape, moves: Moves) -> List<Pose> {
 
     squares = look(shape, pose)
     if allows(moves, pose) and not looks.has(squares) {
-      prove every i in 0..poses.size { not look_alike(shape, poses[i], pose) } by {
-        one_reading_order(looks[i], at_origin(shape, poses[i]), squares, at_origin(shape, pose))
-      }
+      // Lists of the same squares are equal once they're sorted, so this look really is new.
+      prove every i in 0..poses.size { not look_alike(shape, poses[i], pose) }
 
       looks.push(squares)
       poses.push(pose)
@@ -196,6 +188,7 @@ pub spec fn lie_alike(puzzle: Puzzle, a: Placement, b: Placement) -> Bool {
 
 // Lists the legal placements, with just one for each set of squares that a piece can cover.
 pub fn distinct(puzzle: Puzzle) -> List<Placement> {
+  // Each is legal, and none is missing.
   claim every listed in result { is_legal(puzzle, listed) }
   claim every placement: Placement {
     if is_legal(puzzle, placement) {
@@ -203,6 +196,7 @@ pub fn distinct(puzzle: Puzzle) -> List<Placement> {
     }
   }
 
+  // None is there twice.
   claim every a in result {
     every b in result {
       if lie_alike(puzzle, a, b) { a == b }

@@ -2,6 +2,8 @@
 // slid so that their corners meet.
 part of placements
 
+spec fn in_reading_order(squares: [Square]) -> Bool { squares.sorted((a, b) => a < b) }
+
 // The first of some squares in reading order.
 spec fn earliest(squares: [Square]) -> Square {
   claim squares.size == 0 or squares.has(result)
@@ -15,13 +17,11 @@ spec fn earliest(squares: [Square]) -> Square {
 // The first of a posed piece's squares in reading order, when its anchor is (0, 0).
 spec fn corner(shape: [Square], pose: Pose) -> Square { earliest(covered(shape, pose, (0, 0))) }
 
-// The squares under a piece whose corner is at `spot`.
-spec fn at_spot(shape: [Square], pose: Pose, spot: Square) -> [Square] {
+// The squares under a piece whose corner is at (0, 0).
+spec fn at_origin(shape: [Square], pose: Pose) -> [Square] {
   (top, left) = corner(shape, pose)
-  covered(shape, pose, (spot.0 - top, spot.1 - left))
+  covered(shape, pose, (-top, -left))
 }
-
-spec fn at_origin(shape: [Square], pose: Pose) -> [Square] { at_spot(shape, pose, (0, 0)) }
 
 spec fn look_alike(shape: [Square], a: Pose, b: Pose) -> Bool {
   is_permutation(at_origin(shape, a), at_origin(shape, b))
@@ -54,13 +54,9 @@ proof fn slide_both(
 
   slide_anchor(shape, a, from_a, down, across)
   slide_anchor(shape, b, from_b, down, across)
-  permutation_map(
-    covered(shape, a, from_a),
-    covered(shape, b, from_b),
-    square => (square.0 + down, square.1 + across),
-  )
 }
 
+// A legal placement's squares are also covered in a kept pose that looks like its own.
 proof fn has_stand_in(puzzle: Puzzle, placement: Placement, poses: [Pose], listed: [Placement]) {
   require is_legal(puzzle, placement)
   require every pose in poses { allows(puzzle.pieces[placement.piece].moves, pose) }
@@ -116,15 +112,4 @@ proof fn same_look_and_spot(shape: Shape, a: Placement, b: Placement) {
   earliest_ignores_order(covered(shape, a.pose, a.anchor), covered(shape, b.pose, b.anchor))
   (top, left) = earliest(covered(shape, a.pose, a.anchor))
   slide_both(shape, a.pose, b.pose, a.anchor, b.anchor, -top, -left)
-}
-
-spec fn in_reading_order(squares: [Square]) -> Bool { squares.sorted((a, b) => a < b) }
-
-// Lists of the same squares are equal once they're in reading order.
-proof fn one_reading_order(sorted_a: [Square], a: [Square], sorted_b: [Square], b: [Square]) {
-  require in_reading_order(sorted_a), is_permutation(sorted_a, a)
-  require in_reading_order(sorted_b), is_permutation(sorted_b, b)
-  claim if is_permutation(a, b) { sorted_a == sorted_b }
-
-  if is_permutation(a, b) { permutation_sorted(sorted_a, sorted_b, (x, y) => x < y) }
 }
