@@ -67,13 +67,21 @@ Most hand-drawn puzzles take well under a second, and a 1,000 by 1,000 chessboar
 - A numbering that passes the check holds for every legal placement, including the allowed turns and flips, and then no tiling exists.
 - A tiling that passes the check covers each square exactly once, with legal placements, and has the right number of each counted piece.
 - Neither check says no to an answer that meets its definition.
-- The answer is "impossible" or "possible" only if it has passed its check. The solver and the search aren't proved, so that is checked on every run, and a wrong proposal would stop the program.
+- The list of placements has every set of squares that a piece can legally cover, exactly once for that piece, and nothing else. Counting and printing that list are only tested.
+- The report is only ever given a numbering or a tiling that's right for its puzzle. It begins with "Impossible." for a numbering, "Possible." for a tiling, and "Unknown." for neither. The rest of its text is only tested.
+- The marks that are chosen for a tiling's pieces are all different. Drawing them is only tested.
 
-A legal placement is defined in src/placements.stet, a tiling in src/tiling.stet, and a proof in src/numbering.stet.
+A legal placement is defined in src/placements.stet, a tiling in src/tiling.stet, and a proof in src/numbering.stet. The proofs start from the puzzle as it was read. They don't say that an answer is found, or that the program finishes without a panic.
+
+## What's checked on every run
+
+The solver and the search aren't proved. Whatever they propose goes through the checks above, and a wrong proposal would stop the program before it printed anything.
 
 ## What's only tested
 
-- Reading the drawings.
-- Printing the answer, with its list and counts of placements. The tests read printed proofs and tilings back, and check them against a separate model of the rules.
-- That a numbering is found whenever there's one in the arithmetic that's tried. This is compared with plain Gaussian elimination, and with trying all values.
-- That the search keeps to its bound, and finds a tiling if there's one and it has enough steps. This is compared with trying everything.
+- Reading the drawings, and refusing a mistake. Generated puzzles are written out in several layouts and read back.
+- Printing the answer. The tests read back a proof with its working, a tiling with its key, and the list of placements with its sums, and check them against a separate model of the rules.
+- That a numbering is found whenever there's one in the arithmetic that's tried. Each modulus has a puzzle that needs it. The solver is compared with plain elimination in every modulus, with a very large prime standing for fractions, and with trying all values in five small moduli.
+- Which numbering is printed when there are several.
+- That the search keeps to its bound, and finds a tiling if there's one and it has enough steps. This is compared with trying everything, and tried on boards that were cut into their pieces.
+- The options and the exit codes.
