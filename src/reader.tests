@@ -35,6 +35,10 @@ test "a lone carriage return can't hide a row in a comment" {
   expect read(sample.replace("\n", "\r\r\n")) == read(sample)
 }
 
+test "a line separator can't hide a row in a comment" {
+  expect read("board\n## // The top row.\u{2028}#\npiece domino\n##") fails :at_line(2, _)
+}
+
 test "any drawing reads back as the squares that were drawn" (cells: [[Bool; 4]; 3]) {
   var text = "piece dot\n#\nboard\n#\n", drawn: List<Square> = [(0, 0)]
   for row, line in cells {
