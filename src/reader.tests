@@ -1,4 +1,5 @@
 import tasks
+import unicode
 
 const sample = """
   // A comment.
@@ -37,6 +38,39 @@ test "a lone carriage return can't hide a row in a comment" {
 
 test "a line separator can't hide a row in a comment" {
   expect read("board\n## // The top row.\u{2028}#\npiece domino\n##") fails :at_line(2, _)
+}
+
+// Unicode says that a new line has to start after each of these (UAX #14, rules LB4 and LB5).
+fn starts_new_line(char: Char) -> Bool {
+  Int(char) is 0x0a..=0x0d | 0x85
+    or unicode.category(char) is :line_separator | :paragraph_separator
+}
+
+test "whatever is in a comment, it hides the rest of its line and no more" {
+  (before, after, line_number) = each(
+    ("board\n## // Note", "#\npiece a\n#", 2),
+    ("board\n##\n// Note", "#\npiece a\n#", 3),
+    ("board\n##\npiece a // Note", "##\n#", 3),
+    ("// Note", "piece b\nboard\n##\npiece a\n#", 1),
+  )
+  without = read(before + "\n" + (after.cut('\n').1 else panic("there's another line")))
+  for code in 0..0x3000 {
+    char = Char.of(u32(code)) else panic("it's below the surrogates")
+    if char == '\n' { continue }
+    text = "{before}{char}{after}"
+    if starts_new_line(char) {
+      message = {
+        _ = read(text)
+        "U+{code.hex(4)} hid a line"
+      } catch e {
+        e.message()
+      }
+
+      expect message.starts_with("line {line_number}: ")
+    } else {
+      expect read(text) == without
+    }
+  }
 }
 
 test "any drawing reads back as the squares that were drawn" (cells: [[Bool; 4]; 3]) {
