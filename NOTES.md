@@ -19,7 +19,7 @@
 - A proof that counts squares numbers each of them 1. Any other exact numbering's sign is chosen so that the board totals more than the pieces.
 - Two placements of a piece that cover the same squares are counted and listed as one.
 - Rows and columns are counted from the board's topmost and leftmost squares, whatever margin it was drawn with.
-- A line ends with LF or CR LF. A carriage return inside a line is a mistake, even in a comment.
+- A line ends with LF or CR LF. Any other line break inside a line, such as a lone carriage return, a form feed or U+2028, is a mistake, even in a comment.
 - A line with only a comment is skipped. It doesn't end a drawing, and it isn't an empty row.
 - A board or a piece may be in separate parts. In a tiling, the copies of such a piece are numbered, as in `A/2`.
 - A tiling marks pieces by their initials, or by numbers if two have the same initial.

@@ -3,7 +3,7 @@ import ./puzzle { Copies, Moves, Piece, Puzzle, Square }
 
 pub table Problem | message: Str {
   unknown_line    | "expected 'board', 'piece NAME', or a row of '#', '.' and spaces"
-  lone_return     | "there's a carriage return inside this line (end each line with LF or CR LF)"
+  stray_break     | "there's another kind of line break inside this line (end each line with LF or CR LF)"
   row_alone       | "this row has no heading (a blank line ends a drawing, so draw an empty row as '.')"
   empty_drawing   | "there's no '#' in the drawing under this heading"
   second_board    | "there's already a board"
@@ -61,8 +61,8 @@ fn sections(text: Str) -> List<Section> {
   for index, whole_line in text.trim_prefix("\u{feff}").lines() {
     line_number = index + 1
 
-    // An editor may show this as a line break, and a comment would then hide the next line.
-    if whole_line.trim_end().has('\r') { fail Mistake.at_line(line_number, :lone_return) }
+    // What an editor shows as the next line would otherwise be lost in a comment.
+    if has_line_break(whole_line.trim_end()) { fail Mistake.at_line(line_number, :stray_break) }
     (uncommented, comment) = whole_line.cut_text("//")
     line = uncommented.trim_end()
     if line.is_empty() {
@@ -83,6 +83,12 @@ fn sections(text: Str) -> List<Section> {
   }
 
   found
+}
+
+// Besides LF, Unicode has VT, FF, CR, NEL, and the separators of lines and paragraphs.
+fn has_line_break(line: Str) -> Bool {
+  line.char_list()
+    .any(char => char is '\u{b}' | '\u{c}' | '\r' | '\u{85}' | '\u{2028}' | '\u{2029}')
 }
 
 // Returns a drawing's squares in reading order, moved up and left as far as they go.

@@ -31,13 +31,16 @@ test "a file from Windows reads the same" {
 }
 
 test "a lone carriage return can't hide a row in a comment" {
-  expect read("board\n## // The top row.\r#\npiece domino\n##") fails :at_line(2, :lone_return)
-  expect read(sample.replace("\n", "\r")) fails :at_line(1, :lone_return)
+  expect read("board\n## // The top row.\r#\npiece domino\n##") fails :at_line(2, :stray_break)
+  expect read(sample.replace("\n", "\r")) fails :at_line(1, :stray_break)
   expect read(sample.replace("\n", "\r\r\n")) == read(sample)
 }
 
 test "a line separator can't hide a row in a comment" {
-  expect read("board\n## // The top row.\u{2028}#\npiece domino\n##") fails :at_line(2, _)
+  expect read("board\n## // The top row.\u{2028}#\npiece domino\n##") fails :at_line(
+    2,
+    :stray_break,
+  )
 }
 
 // Unicode says that a new line has to start after each of these (UAX #14, rules LB4 and LB5).
