@@ -2,13 +2,14 @@
 # Tests the output and exit codes of the built program, $PROGRAM. It runs in an empty folder.
 set -eu
 
-# Runs the program, and checks its exit code and that it printed some text.
+# Runs the program, and checks its exit code and that it printed some text. A run that takes more
+# than a minute is stopped, with exit code 124.
 check() {
   expected_code=$1
   expected_text=$2
   shift 2
   code=0
-  "$PROGRAM" "$@" > out 2>&1 || code=$?
+  timeout 60 "$PROGRAM" "$@" > out 2>&1 || code=$?
   if [ "$code" != "$expected_code" ] || ! grep -qF -- "$expected_text" out; then
     echo "$*: expected exit code $expected_code and '$expected_text', but got $code:"
     head -20 out
@@ -45,6 +46,8 @@ check 0 'But the board totals 2.' large
 check 0 'domino: 20,000 copies' large
 check 0 'domino: 20,000 copies' --steps 20000 large
 check 1 'stopped after 19,999 steps' --steps 19999 large
+{ echo board; rows 1000 1000; printf 'piece domino\n##\n'; } > large
+check 0 'domino: 500,000 copies' large
 { echo board; rows 102 102; printf 'piece T\n###\n.#\n'; } > large
 check 0 'which is 4 modulo 8.' large
 
