@@ -1,3 +1,4 @@
+import tasks
 import ./model { CutPuzzle, SmallPuzzle, rectangle, tetrominoes }
 import ./reader
 import ./tiling
@@ -30,6 +31,24 @@ test "the bound is the number of pieces that may be laid" {
   strip = rectangle(1, 6) + "piece domino\n##"
   expect outcome(strip, max_steps: 3) is :found(_)
   expect outcome(strip, max_steps: each(0, 2)) is :out_of_steps
+}
+
+// The bound on steps only bounds the wait if a step doesn't look at the whole board.
+test "a step stays quick on a huge board, whether the search goes forward or backs up" {
+  set_time_limit(120s)
+  (board, pieces, has_tiling) = each(
+    (rectangle(1, 400_000), "piece dot\n#", true),
+    (rectangle(400_000, 1), "piece dot x400000\n#", true),
+    (rectangle(600, 600), "piece domino fixed\n##", true),
+    (rectangle(600, 601), "piece domino fixed\n##\npiece bar fixed\n####", false),
+  )
+  puzzle = reader.read(board + pieces)
+  listed = placements.distinct(puzzle)
+  ended = tasks.isolated(
+    limits: tasks.Limits { cpu: :total(10s), memory: 1 << 30 },
+    () => find_tiling(puzzle, listed, 500_000),
+  )
+  expect if has_tiling { ended is :found(_) } else { ended is :out_of_steps }
 }
 
 test "a tiling is found whenever trying everything finds one" (small: SmallPuzzle) {
