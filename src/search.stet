@@ -11,6 +11,8 @@ data Option { piece: Size, squares: List<Size> }
 // What doesn't change during a search.
 type Options { all: List<Option>, by_square: List<List<Size>>, by_piece: List<List<Size>> }
 
+type BlockBits = Int where 0 <= it < 32
+
 type State {
   is_covered: List<Bool>,
   is_open: List<Bool>,  // Whether each option could still be laid.
@@ -19,7 +21,14 @@ type State {
   copies_left: List<Int?>,
   spare_area: Int,  // The bare squares that the remaining copies of counted pieces won't need.
   closed: List<Size> = [],  // The options that were closed, in order, to undo that.
+  // A step changes few squares, so each block of 2^block_bits squares remembers its tightest.
+  tightest_by_block: List<Tightest>,
+  is_stale: List<Bool>,  // Whether each block has changed since it was looked at.
+  block_bits: BlockBits,
 }
+
+// Of some squares, the first bare one with the fewest open options. It's none if all are covered.
+data Tightest { square: Size? = none, open: Int = Int.max_value() }
 
 // The options for one square. Those before `next` have been tried, and the last of them is laid.
 type Choice { options: List<Size>, next: Size = 0, closed_before: Size }
@@ -102,6 +111,9 @@ fn Options.new(puzzle: Puzzle, placements: [Placement]) -> Options {
 }
 
 fn State.new(puzzle: Puzzle, options: Options, spare_area: Int) -> State {
+  // There are about as many blocks as there are squares in one.
+  block_bits = puzzle.board.size.bit_width() / 2
+  blocks = (puzzle.board.size >> block_bits) + 1
   State {
     is_covered: List.filled(puzzle.board.size, false),
     is_open: List.filled(options.all.size, true),
@@ -109,6 +121,9 @@ fn State.new(puzzle: Puzzle, options: Options, spare_area: Int) -> State {
     open_for_piece: options.by_piece.map(list => Int(list.size)),
     copies_left: puzzle.pieces.map(piece => piece.copies.map(copies => Int(copies))),
     spare_area,
+    tightest_by_block: List.filled(blocks, Tightest {}),
+    is_stale: List.filled(blocks, true),
+    block_bits,
   }
 }
 
@@ -123,10 +138,21 @@ fn State.is_short_of_room(self) -> Bool {
 }
 
 // Returns the bare square with the fewest open options, or none if the board is covered.
-fn State.tightest_square(self) -> Size? {
-  var tightest: Size? = none, fewest = Int.max_value()
-  for square, open in @open_at_square {
-    if open < fewest and not @is_covered[square] { (tightest, fewest) = (square, open) }
+fn State.tightest_square(edit self) -> Size? {
+  var tightest = Tightest {}
+  for block in 0..@tightest_by_block.size {
+    if replace(edit @is_stale[block], false) { @tightest_by_block[block] = @tightest_in(block) }
+    if @tightest_by_block[block].open < tightest.open { tightest = @tightest_by_block[block] }
+  }
+
+  tightest.square
+}
+
+fn State.tightest_in(self, block: Size) -> Tightest {
+  var tightest = Tightest {}
+  for square in (block << @block_bits)..min((block + 1) << @block_bits, @is_covered.size) {
+    open = @open_at_square[square]
+    if open < tightest.open and not @is_covered[square] { tightest = Tightest { square, open } }
   }
 
   tightest
@@ -134,6 +160,7 @@ fn State.tightest_square(self) -> Size? {
 
 fn State.lay(edit self, options: Options, laid: Size) {
   Option { piece, squares } = options.all[laid]
+  closed_before = @closed.size
   for square in squares {
     @is_covered[square] = true
     @close(options, options.by_square[square])
@@ -145,12 +172,15 @@ fn State.lay(edit self, options: Options, laid: Size) {
   } else {
     @spare_area -= squares.size
   }
+
+  @mark_stale(options, closed_before)
 }
 
 fn State.take_up(edit self, options: Options, laid: Size, closed_before: Size) {
   Option { piece, squares } = options.all[laid]
   for square in squares { @is_covered[square] = false }
   if edit @copies_left[piece] is some(left) { left += 1 } else { @spare_area += squares.size }
+  @mark_stale(options, closed_before)
   while @closed.size > closed_before and @closed.pop() is some(option) {
     @is_open[option] = true
     @count(options.all[option], 1)
@@ -169,4 +199,17 @@ fn State.close(edit self, options: Options, which: [Size]) {
 fn State.count(edit self, option: Option, change: Int) {
   @open_for_piece[option.piece] += change
   for square in option.squares { @open_at_square[square] += change }
+}
+
+// Marks the blocks under the options that a step closed, which include the one that it laid.
+fn State.mark_stale(edit self, options: Options, closed_before: Size) {
+  // With many pieces on a small board, it's quicker to look at every square again.
+  if @closed.size - closed_before > @is_covered.size / 16 {
+    for edit is_stale in @is_stale { is_stale = true }
+    return
+  }
+
+  for option in @closed[closed_before..] {
+    for square in options.all[option].squares { @is_stale[square >> @block_bits] = true }
+  }
 }

@@ -60,7 +60,7 @@ test "a counted piece that fits nowhere ends the search before it starts" {
 }
 
 // Works out the state again from the pieces that are laid, and compares it.
-fn check_state(puzzle: Puzzle, options: Options, state: State, laid: [Size]) {
+fn check_state(puzzle: Puzzle, options: Options, edit state: State, laid: [Size]) {
   tiles = laid.map(option => options.all[option])
   covered = tiles.flat_map(tile => tile.squares)
   left = List.filled_by(
@@ -89,6 +89,9 @@ fn check_state(puzzle: Puzzle, options: Options, state: State, laid: [Size]) {
   expect state.open_at_square == at_square and state.open_for_piece == for_piece
   expect state.spare_area == puzzle.board.size - covered.size - needed
   expect state.is_short_of_room() == (lacks_places or needed > puzzle.board.size - covered.size)
+
+  bare = List.filled_by(puzzle.board.size, at => Size(at)).filter(at => not covered.has(at))
+  expect state.tightest_square() == bare.min_by(square => at_square[square])
 }
 
 type Move = lay(u8) | take_up
@@ -110,7 +113,7 @@ fn check_moves(puzzle: Puzzle, moves: [Move]) {
       }
     }
 
-    check_state(puzzle, options, state, laid.map(entry => entry.0))
+    check_state(puzzle, options, edit state, laid.map(entry => entry.0))
   }
 }
 
@@ -121,6 +124,21 @@ test "the running counts stay right as pieces are laid and taken up" (
 ) {
   check_moves(small.puzzle(), moves)
   if cut.puzzle() is some(puzzle) { check_moves(puzzle, moves) }
+}
+
+test "the tightest square is kept track of when a step changes only part of the board" (
+  small: SmallPuzzle,
+  moves: [Move; 8],
+) {
+  // The small board is repeated, so that tight squares are spread over many blocks.
+  var puzzle = small.puzzle()
+  for (row, column) in puzzle.board.keys() {
+    for copy_at in 1..20 {
+      puzzle.board.add((row + 3 * (copy_at / 4), column + 4 * (copy_at % 4)))
+    }
+  }
+
+  check_moves(puzzle, moves)
 }
 
 test "a filler that takes the area of the counted pieces is a dead end" {
