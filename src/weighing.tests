@@ -1,3 +1,4 @@
+import tasks
 import ./model { SmallPuzzle, rectangle, tetrominoes }
 import ./puzzle { Piece }
 import ./reader
@@ -38,6 +39,35 @@ test "the classic proofs are found" {
 
 test "a square that no piece reaches is singled out" {
   expect summary("board\n####.#.#\n" + domino) == (0, "0 1")
+}
+
+// Fails if it takes much more work than going through the placements.
+fn find_quickly(puzzle: Puzzle) -> Numbering? {
+  listed = placements.distinct(puzzle)
+  tasks.isolated(
+    limits: tasks.Limits { cpu: :total(1s), memory: 1 << 28 },
+    () => find_numbering(puzzle, listed),
+  )
+}
+
+const blob = """
+  ......#........
+  ......#........
+  ....####.######
+  ...#####.#####.
+  ...###########.
+  ############.##
+  ..###########..
+  .....########..
+  .....##.####...
+  ....##...###...
+  .........##....
+  ..........#....
+  """
+
+test "a large piece that can't reach the corners is ruled out quickly" {
+  puzzle = reader.read(rectangle(40, 40) + "piece blob no-flips\n" + blob)
+  expect find_quickly(puzzle)?.weights.get((0, 0)) == Integer.from_int(1)
 }
 
 test "the Z pentomino on 9 rows of 5 needs a modulus of 25" {
