@@ -1,3 +1,4 @@
+import random
 import tasks
 import ./model { SmallPuzzle, rectangle, tetrominoes }
 import ./puzzle { Piece }
@@ -68,6 +69,28 @@ const blob = """
 test "a large piece that can't reach the corners is ruled out quickly" {
   puzzle = reader.read(rectangle(40, 40) + "piece blob no-flips\n" + blob)
   expect find_quickly(puzzle)?.weights.get((0, 0)) == Integer.from_int(1)
+}
+
+test "whatever the pieces, a square that's out of their reach gives a quick proof" (
+  seed: u32,
+  is_above: Bool,
+  is_counted: Bool,
+) {
+  // The two sizes have no common factor, so counting squares doesn't settle it.
+  var rng = random.new(seed), pieces = ""
+  for size in [11, 12] {
+    var cells = List.filled_by(144, at => if at < size { "#" } else { "." })
+    rng.shuffle(edit cells)
+    pieces.add("piece p{size} no-flips\n{cells.chunks(12).map(row => row.join("")).join("\n")}\n")
+  }
+
+  if is_counted { pieces.add("piece wide x1\n#{".".repeat(20)}#\n") }
+  (block, gap) = (("#".repeat(22) + "\n").repeat(22), ".\n".repeat(22))
+  board = if is_above { "#\n" + gap + block } else { block + gap + "#\n" }
+  puzzle = reader.read("board\n" + board + pieces)
+  numbering = find_quickly(puzzle) else panic("there's a proof")
+  expect numbering.check(puzzle)
+  expect numbering.weights.values().count(weight => not weight.is_zero()) == 1
 }
 
 test "the Z pentomino on 9 rows of 5 needs a modulus of 25" {
