@@ -9,6 +9,7 @@ import ./puzzle { Puzzle }
 
 pub fn find_numbering(puzzle: Puzzle, placements: [Placement]) -> Numbering? {
   if by_area(puzzle) is some(numbering) { return numbering }
+  if by_unreached_square(puzzle, placements) is some(numbering) { return numbering }
 
   // It's simpler for every piece to cover zero, so the counts are a last resort.
   if by_equations(puzzle, placements, counted: []) is some(numbering) { return numbering }
@@ -42,6 +43,19 @@ fn by_area(puzzle: Puzzle) -> Numbering? {
   }
 
   if numbering.excess(puzzle).is_zero() { none } else { numbering }
+}
+
+// Gives 1 to the first square that no placement covers, and 0 to the rest. The equations would lead
+// to the same numbering, but with large pieces that can take minutes.
+fn by_unreached_square(puzzle: Puzzle, placements: [Placement]) -> Numbering? {
+  var is_reached = List.filled(puzzle.board.size, false)
+  for placement in placements {
+    for position in placement.positions(puzzle) { is_reached[position] = true }
+  }
+
+  unreached = try is_reached.find(false)
+  values = List.filled_by(puzzle.board.size, at => Integer.from_int(Int(at == unreached)))
+  numbering_from(puzzle, counted: [], values, modulus: none)
 }
 
 // A piece whose share is solved for. Any other piece has to cover zero.

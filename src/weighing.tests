@@ -42,6 +42,14 @@ test "a square that no piece reaches is singled out" {
   expect summary("board\n####.#.#\n" + domino) == (0, "0 1")
 }
 
+test "singling out a square gives the numbering that the equations would" (small: SmallPuzzle) {
+  puzzle = small.puzzle()
+  listed = placements.distinct(puzzle)
+  if by_unreached_square(puzzle, listed) is some(numbering) {
+    expect by_equations(puzzle, listed, counted: []) == numbering
+  }
+}
+
 // Fails if it takes much more work than going through the placements.
 fn find_quickly(puzzle: Puzzle) -> Numbering? {
   listed = placements.distinct(puzzle)
