@@ -4,6 +4,9 @@
 - **Is the supply of a piece limited?** SPEC.md doesn't say. A piece may be used any number of times, unless the puzzle gives a count. A count means exactly that many copies, and not "at most". A counted piece may cover a fixed number other than zero, since the copies then still add up to a known total.
 - **Which moduli are "small primes"?** The primes up to 32 are tried, and so are their powers, since some classic proofs (T tetrominoes on a 10 by 10 board) only work modulo 8. A proof that just counts squares uses whatever modulus the pieces' sizes give.
 - **Is a search that runs out of possibilities a proof?** It isn't one that readers can check, so the answer is "unknown", as SPEC.md says. The text adds that the search finished and found nothing.
+- **Should the solver give up after a while?** SPEC.md only bounds the search. The solver always finishes its work, to keep rule 5, and that can take minutes with a large, scattered piece. A bound would answer "unknown" for some puzzles that have a proof.
+- **Is "the counted pieces alone are larger than the board" a proof?** It isn't always a numbering of the kind that SPEC.md describes. So five counted dots on four squares are "unknown" if an uncounted dot is supplied too. Readers could check it, but it would be a second kind of proof.
+- **Is an indented comment inside a drawing an empty row?** It's skipped, so that a drawing can be annotated. An author who draws gaps with spaces, and leaves a row with only a comment, gets a board without that row. Refusing such lines would prevent that.
 
 ## Rules that must always hold
 1. If I'm told that my board can't be tiled, it really can't.

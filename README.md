@@ -58,9 +58,9 @@ piece domino
 
 `--placements` also prints every placement, with its sum if there's a proof. `--steps` is how many pieces the search may lay before it gives up, which is a million by default.
 
-It exits with 0 for a proof or a tiling, 1 for unknown, 2 for bad input, and 3 if the output couldn't be written.
+It exits with 0 for a proof or a tiling, 1 for unknown, 2 for bad input, and 3 if the output couldn't be written. A closed pipe, as with `| head`, gives 141.
 
-Most hand-drawn puzzles take well under a second, and a 1,000 by 1,000 chessboard takes about five seconds. The solver has no bound, and large, scattered pieces can keep it busy for half a minute on a 40 by 40 board.
+Most hand-drawn puzzles take well under a second, and a 1,000 by 1,000 chessboard takes five to ten seconds. `--steps` doesn't bound the solver. A large, scattered piece can keep it busy for four minutes or more on a 40 by 40 board, and the 369 octominoes take it a minute. Steps are slower with many pieces, so the default search takes half a minute with the 108 heptominoes.
 
 ## What's proved
 
@@ -84,4 +84,5 @@ The solver and the search aren't proved. Whatever they propose goes through the 
 - That a numbering is found whenever there's one in the arithmetic that's tried. Each modulus has a puzzle that needs it. The solver is compared with plain elimination in every modulus, with a very large prime standing for fractions, and with trying all values in five small moduli.
 - Which numbering is printed when there are several.
 - That the search keeps to its bound, and finds a tiling if there's one and it has enough steps. This is compared with trying everything, and tried on boards that were cut into their pieces.
+- That a step of the search stays quick on a huge board, and that a square that no piece reaches is found quickly.
 - The options and the exit codes.
