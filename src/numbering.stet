@@ -8,12 +8,15 @@ import ./tiling { all_covered, is_tiling }
 
 pub type Modulus = Int where it >= 2
 
+// How what a piece covers has to compare with its share.
+pub type Kind = exact | modulo(Modulus) | at_most
+
 pub data Numbering {
   weights: Map<Square, Integer>,
-  // What each piece covers, wherever it lies. Only a piece with a count may cover more or less than
-  // zero.
+  // What each piece covers, or covers at most, wherever it lies. Only a piece with a count may have
+  // a share other than zero.
   shares: List<Integer>,
-  modulus: Modulus?,  // The arithmetic is exact if this is none.
+  kind: Kind,
 }
 
 pub spec fn weight(numbering: Numbering, square: Square) -> Int {
@@ -35,13 +38,18 @@ pub spec fn counted_shares(puzzle: Puzzle, numbering: Numbering, pieces: Int) ->
   counted_shares(puzzle, numbering, pieces - 1) + copies * share(numbering, pieces - 1)
 }
 
-pub spec fn is_nil(modulus: Modulus?, number: Int) -> Bool {
-  if modulus is some(divisor) { number.floor_mod(divisor) == 0 } else { number == 0 }
+// Says whether pieces may cover `excess` more than their shares.
+pub spec fn is_allowed(kind: Kind, excess: Int) -> Bool {
+  match kind {
+    :exact => excess == 0
+    :modulo(divisor) => excess.floor_mod(divisor) == 0
+    :at_most => excess <= 0
+  }
 }
 
 pub spec fn covers_its_share(puzzle: Puzzle, numbering: Numbering, placement: Placement) -> Bool {
   covered = sum_over(numbering, squares_under(puzzle, placement))
-  is_nil(numbering.modulus, covered - share(numbering, placement.piece))
+  is_allowed(numbering.kind, covered - share(numbering, placement.piece))
 }
 
 // This is the argument that a reader is asked to check.
@@ -55,7 +63,10 @@ pub spec fn is_proof(puzzle: Puzzle, numbering: Numbering) -> Bool {
     and (every placement: Placement {
       if is_legal(puzzle, placement) { covers_its_share(puzzle, numbering, placement) }
     })
-    and not is_nil(numbering.modulus, total - counted_shares(puzzle, numbering, puzzle.pieces.size))
+    and not is_allowed(
+      numbering.kind,
+      total - counted_shares(puzzle, numbering, puzzle.pieces.size),
+    )
 }
 
 pub proof fn rules_out_tilings(puzzle: Puzzle, numbering: Numbering, tiles: [Placement]) {
@@ -67,6 +78,17 @@ pub proof fn rules_out_tilings(puzzle: Puzzle, numbering: Numbering, tiles: [Pla
     tiling_covers_total(puzzle, numbering, tiles)
     shares_by_piece(puzzle, numbering, tiles, puzzle.pieces.size)
   }
+}
+
+// What a reader of an "at most" proof relies on, in plain comparisons.
+pub proof fn keeps_to_its_limits(puzzle: Puzzle, numbering: Numbering, placement: Placement) {
+  require is_proof(puzzle, numbering), numbering.kind is :at_most
+  claim if is_legal(puzzle, placement) {
+    sum_over(numbering, squares_under(puzzle, placement)) <= share(numbering, placement.piece)
+  }
+
+  claim sum_over(numbering, puzzle.board.keys())
+    > counted_shares(puzzle, numbering, puzzle.pieces.size)
 }
 
 pub fn Numbering.sum(self, squares: [Square]) -> Integer {
@@ -95,12 +117,16 @@ pub fn Numbering.pieces_total(self, puzzle: Puzzle) -> Integer {
   total
 }
 
-// Returns the remainder by the modulus, or the number itself if the arithmetic is exact.
+pub fn Numbering.modulus(self) -> Modulus? {
+  if @kind is :modulo(modulus) { modulus } else { none }
+}
+
+// Returns the remainder by the modulus, or the number itself if there's none.
 pub fn Numbering.reduce(self, number: Integer) -> Integer {
   claim result.value()
-    == if @modulus is some(divisor) { number.value().floor_mod(divisor) } else { number.value() }
+    == if @kind is :modulo(divisor) { number.value().floor_mod(divisor) } else { number.value() }
 
-  divisor = @modulus else return number
+  divisor = @modulus() else return number
   (number.div_rem_floor(Integer.from_int(divisor)) else panic("a modulus isn't zero")).remainder
 }
 
@@ -111,11 +137,17 @@ pub fn Numbering.excess(self, puzzle: Puzzle) -> Integer {
   @reduce(@sum(puzzle.board.keys()).sub(@pieces_total(puzzle)))
 }
 
+fn Numbering.allows(self, excess: Integer) -> Bool {
+  claim result == is_allowed(@kind, excess.value())
+
+  if @kind is :at_most { excess.sign() <= 0 } else { @reduce(excess).is_zero() }
+}
+
 fn Numbering.holds_for(self, puzzle: Puzzle, placement: Placement) -> Bool {
   require placement.piece < @shares.size
   claim result == covers_its_share(puzzle, self, placement)
 
-  @reduce(@sum(placement.squares(puzzle)).sub(@shares[placement.piece])).is_zero()
+  @allows(@sum(placement.squares(puzzle)).sub(@shares[placement.piece]))
 }
 
 pub fn Numbering.check(self, puzzle: Puzzle) -> Bool {
@@ -134,5 +166,5 @@ pub fn Numbering.check(self, puzzle: Puzzle) -> Bool {
     if not @holds_for(puzzle, placement) { return false }
   }
 
-  not @excess(puzzle).is_zero()
+  not @allows(@excess(puzzle))
 }

@@ -31,15 +31,16 @@ fn explain_proof(puzzle: Puzzle, numbering: Numbering) -> Text {
     share = numbering.shares[index]
     covers = match listed.count(placement => placement.piece == index) {
       0 => "fits nowhere, so it may as well count as {share}"
-      1 => "covers {share} in its only placement"
-      count => "covers {share} in all {count.with_commas()} placements"
+      1 => "covers {at_most(numbering)}{share} in its only placement"
+      count => "covers {at_most(numbering)}{share} in all {count.with_commas()} placements"
     }
 
     text.add("  {piece.name} ({rules(piece)}) {covers}.\n")
   }
 
   board_total = numbering.sum(puzzle.board.keys())
-  text.add("\nSo the pieces of any tiling would total {pieces_total(puzzle, numbering)}.\n")
+  text.add("\nSo the pieces of any tiling would total {at_most(numbering)}")
+  text.add("{pieces_total(puzzle, numbering)}.\n")
   text + "But the board totals {with_remainder(numbering, board_total)}.\n"
 }
 
@@ -48,8 +49,12 @@ fn rules(piece: Piece) -> Text {
   "{supply}, {piece.moves.description}"
 }
 
+fn at_most(numbering: Numbering) -> Str {
+  if numbering.kind is :at_most { "at most " } else { "" }
+}
+
 fn modulo(numbering: Numbering) -> Text {
-  if numbering.modulus is some(modulus) { " modulo {modulus}" } else { "" }
+  if numbering.modulus() is some(modulus) { " modulo {modulus}" } else { "" }
 }
 
 fn with_remainder(numbering: Numbering, number: Integer) -> Text {

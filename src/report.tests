@@ -10,7 +10,7 @@ fn number_after(text: Str, marker: Str) -> Int? {
 }
 
 // The numbers in a printed proof.
-type Proof { weights: Map<Square, Int>, shares: List<Int>, modulus: Int? }
+type Proof { weights: Map<Square, Int>, shares: List<Int>, modulus: Int?, is_at_most: Bool }
 
 fn Proof.new(puzzle: Puzzle, text: Str) -> Proof {
   rows = text.lines()[2..]
@@ -23,12 +23,14 @@ fn Proof.new(puzzle: Puzzle, text: Str) -> Proof {
     (square, rows[square.0][left..left + pitch].trim_start().to_int() else panic("a number"))
   })
 
+  is_at_most = text.contains("would total at most ")
+  covers = if is_at_most { "covers at most " } else { "covers " }
   shares = puzzle.pieces.map(piece => {
     line = rows.first_where(line => line.starts_with("  {piece.name} (")) else panic("a line")
-    number_after(line, "covers ") else number_after(line, "count as ") else panic("a share")
+    number_after(line, covers) else number_after(line, "count as ") else panic("a share")
   })
 
-  Proof { weights, shares, modulus: number_after(text, "under it modulo ") }
+  Proof { weights, shares, modulus: number_after(text, "under it modulo "), is_at_most }
 }
 
 fn Proof.under(self, squares: [Square]) -> List<Int> {
@@ -58,6 +60,7 @@ fn check_printed_proof(puzzle: Puzzle, text: Str) {
   grid = text.split_text("Wherever")[0].lines()[2..]
   expect grid.sum(row => row.words().count()) == puzzle.board.size
 
+  at_most = if printed.is_at_most { "at most " } else { "" }
   var pieces_total = 0, terms = List<Text>()
   for index, piece in puzzle.pieces {
     share = printed.shares[index]
@@ -68,12 +71,19 @@ fn check_printed_proof(puzzle: Puzzle, text: Str) {
     }
 
     ways = model.ways_to_lie(puzzle, piece)
-    expect ways.all(way => are_equal(printed.under(way).sum(), share, printed.modulus))
+    sums = ways.map(way => printed.under(way).sum())
+    if printed.is_at_most {
+      expect sums.all(sum => sum <= share)
+      if piece.copies is not none { expect sums.has(share) }
+    } else {
+      expect sums.all(sum => are_equal(sum, share, printed.modulus))
+    }
+
     expect text.lines().has(
       heading_of(piece) + match ways.size {
         0 => " fits nowhere, so it may as well count as {share}."
-        1 => " covers {share} in its only placement."
-        count => " covers {share} in all {count.with_commas()} placements."
+        1 => " covers {at_most}{share} in its only placement."
+        count => " covers {at_most}{share} in all {count.with_commas()} placements."
       }
     )
   }
@@ -81,10 +91,16 @@ fn check_printed_proof(puzzle: Puzzle, text: Str) {
   board_total = printed.weights.values().sum()
   working = if terms.is_empty() { "" } else { terms.join(" + ") + " = " }
   expect text.lines().last_items(2) == [
-    "So the pieces of any tiling would total {working}{printed.written(pieces_total)}.",
+    "So the pieces of any tiling would total {at_most}{working}{printed.written(pieces_total)}.",
     "But the board totals {printed.written(board_total)}.",
   ]
   expect not are_equal(board_total, pieces_total, printed.modulus)
+  if printed.is_at_most {
+    expect board_total > pieces_total and printed.modulus is none
+    var common = 0
+    for _, weight in printed.weights { common = common.gcd(weight) }
+    expect common == 1
+  }
 }
 
 fn are_equal(a: Int, b: Int, modulus: Int?) -> Bool {
@@ -250,10 +266,25 @@ test "the working is shown with negative shares" {
   numbering = Numbering {
     weights: Map.of(puzzle.board.keys(), square => (square, Integer.from_int(-1))),
     shares: [Integer.from_int(-1), Integer.from_int(-2)],
-    modulus: none,
+    kind: :exact,
   }
 
   check_printed_proof(puzzle, explain(puzzle, :impossible(numbering), 0))
+}
+
+test "an 'at most' proof gives each limit, and each placement's own sum" {
+  pieces = "piece domino x2\n##\npiece dot\n#\npiece bar\n###\npiece box\n##\n##"
+  puzzle = reader.read(rectangle(1, 3) + pieces)
+  numbering = Numbering {
+    weights: Map.of(puzzle.board.keys(), square => (square, Integer.from_int(-(square.1 % 2)))),
+    shares: [-1, 0, 0, 0].map(limit => Integer.from_int(limit)),
+    kind: :at_most,
+  }
+
+  text = explain(puzzle, :impossible(numbering), 0)
+  expect text.contains("would total at most 2 × -1 = -2.\n")
+  check_printed_proof(puzzle, text)
+  check_printed_list(puzzle, Proof(puzzle, text), list_placements(puzzle, :impossible(numbering)))
 }
 
 test "a large count of placements is exact" {

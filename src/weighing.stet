@@ -3,7 +3,7 @@ import big { Integer }
 import ./fractions { Rational }
 import ./linear { System }
 import ./modular { Modular }
-import ./numbering { Modulus, Numbering }
+import ./numbering { Kind, Modulus, Numbering }
 import ./placements { Placement }
 import ./puzzle { Puzzle }
 
@@ -29,7 +29,6 @@ fn by_area(puzzle: Puzzle) -> Numbering? {
   }
 
   if common == 1 { return none }
-  modulus = Modulus.of(common)
   sizes = puzzle.pieces.map(piece => if common == 0 {
     piece.shape.size
   } else {
@@ -39,7 +38,7 @@ fn by_area(puzzle: Puzzle) -> Numbering? {
   numbering = Numbering {
     weights: Map.of(puzzle.board.keys(), square => (square, Integer.from_int(1))),
     shares: sizes.map(size => Integer.from_int(size)),
-    modulus,
+    kind: if Modulus.of(common) is some(modulus) { :modulo(modulus) } else { :exact },
   }
 
   if numbering.excess(puzzle).is_zero() { none } else { numbering }
@@ -55,7 +54,7 @@ fn by_unreached_square(puzzle: Puzzle, placements: [Placement]) -> Numbering? {
 
   unreached = try is_reached.find(false)
   values = List.filled_by(puzzle.board.size, at => Integer.from_int(Int(at == unreached)))
-  numbering_from(puzzle, counted: [], values, modulus: none)
+  numbering_from(puzzle, counted: [], values, :exact)
 }
 
 // A piece whose share is solved for. Any other piece has to cover zero.
@@ -66,10 +65,10 @@ fn by_equations(puzzle: Puzzle, placements: [Placement], counted: [Counted]) -> 
   var found = List<Numbering>()
   if linear.solve(Rational {}, system) is some(solution) {
     values = fractions.to_whole_numbers(solution)
-    numbering = numbering_from(puzzle, counted, values, none)
+    numbering = numbering_from(puzzle, counted, values, :exact)
     found.push(
       if numbering.excess(puzzle).negative {
-        numbering_from(puzzle, counted, values.map(value => value.neg()), none)
+        numbering_from(puzzle, counted, values.map(value => value.neg()), :exact)
       } else {
         numbering
       }
@@ -79,7 +78,7 @@ fn by_equations(puzzle: Puzzle, placements: [Placement], counted: [Counted]) -> 
   for modulus in modular.moduli {
     solution = linear.solve(Modular { modulus }, system) else continue
     values = solution.map(value => Integer.from_int(value))
-    found.push(numbering_from(puzzle, counted, values, Modulus(modulus)))
+    found.push(numbering_from(puzzle, counted, values, :modulo(modulus)))
     break
   }
 
@@ -101,14 +100,9 @@ fn equations_for(puzzle: Puzzle, placements: [Placement], counted: [Counted]) ->
   }
 }
 
-fn numbering_from(
-  puzzle: Puzzle,
-  counted: [Counted],
-  values: [Integer],
-  modulus: Modulus?,
-) -> Numbering {
+fn numbering_from(puzzle: Puzzle, counted: [Counted], values: [Integer], kind: Kind) -> Numbering {
   shares = List.filled(puzzle.pieces.size, Integer.from_int(0))
-  var numbering = Numbering { weights: Map(), shares, modulus }
+  var numbering = Numbering { weights: Map(), shares, kind }
   for at, each in counted {
     numbering.shares[each.piece] = numbering.reduce(values[at].neg())
   }

@@ -12,7 +12,7 @@ fn summary(text: Str) -> (Int, Text)? {
   numbering = try find(puzzle)
   expect numbering.check(puzzle)
   weights = Set.of(numbering.weights.values()).map(weight => "{weight}").sorted()
-  (numbering.modulus else 0, weights.join(" "))
+  (numbering.modulus() else 0, weights.join(" "))
 }
 
 const domino = "piece domino\n##"
@@ -144,9 +144,9 @@ fn compare_with_model(puzzle: Puzzle) {
   }
 
   expect numbering.check(puzzle)
-  expect model.has_numbering(puzzle, numbering.modulus else model.huge_prime)
+  expect model.has_numbering(puzzle, numbering.modulus() else model.huge_prime)
   if by_area(puzzle) is none and puzzle.pieces.all(piece => piece.copies is none) {
-    smaller = model.moduli.filter(modulus => modulus < (numbering.modulus else 0))
+    smaller = model.moduli.filter(modulus => modulus < (numbering.modulus() else 0))
     expect not smaller.any(modulus => model.has_numbering(puzzle, modulus))
   }
 }

@@ -5,16 +5,16 @@ spec fn tile_shares(numbering: Numbering, tiles: [Placement]) -> Int {
   tiles.sum(tile => share(numbering, tile.piece))
 }
 
-proof fn nil_plus_nil(modulus: Modulus?, a: Int, b: Int) {
-  require is_nil(modulus, a), is_nil(modulus, b)
-  claim is_nil(modulus, a + b)
+proof fn allowed_sum(kind: Kind, a: Int, b: Int) {
+  require is_allowed(kind, a), is_allowed(kind, b)
+  claim is_allowed(kind, a + b)
 }
 
-// If each tile covers its share, all of them together cover the sum of their shares.
+// If each tile keeps to its share, all of them together keep to the sum of their shares.
 proof fn tiles_add_up(puzzle: Puzzle, numbering: Numbering, tiles: [Placement]) {
   require every tile in tiles { covers_its_share(puzzle, numbering, tile) }
-  claim is_nil(
-    numbering.modulus,
+  claim is_allowed(
+    numbering.kind,
     sum_over(numbering, all_covered(puzzle, tiles)) - tile_shares(numbering, tiles),
   )
 
@@ -32,9 +32,9 @@ proof fn tiles_add_up(puzzle: Puzzle, numbering: Numbering, tiles: [Placement]) 
       square => weight(numbering, square),
     )
 
-    // Neither part differs from its shares, so the whole doesn't.
-    nil_plus_nil(
-      numbering.modulus,
+    // Each part keeps to its shares, so the whole does.
+    allowed_sum(
+      numbering.kind,
       sum_over(numbering, all_covered(puzzle, rest)) - tile_shares(numbering, rest),
       sum_over(numbering, squares_under(puzzle, last)) - share(numbering, last.piece),
     )
