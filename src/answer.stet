@@ -1,4 +1,6 @@
-// Settles a puzzle. The solver and the search only propose answers, and the proved checks decide.
+// Settles a puzzle. The solver, the search and the hunt only propose answers, and the proved checks
+// decide.
+import ./hunt
 import ./numbering { Numbering, is_proof, rules_out_tilings }
 import ./placements { Placement }
 import ./puzzle { Puzzle }
@@ -7,14 +9,15 @@ import ./tiling { is_tiling }
 import ./weighing
 
 pub type SearchEnd = exhausted | out_of_steps
-pub type Answer = impossible(Numbering) | tiled(List<Placement>) | unknown(SearchEnd)
+pub type HuntEnd = not_found | gave_up
+pub type Answer = impossible(Numbering) | tiled(List<Placement>) | unknown(SearchEnd, HuntEnd)
 
 // What has to be true of an answer before it's shown. "Unknown" asserts nothing.
 pub spec fn is_right(puzzle: Puzzle, answer: Answer) -> Bool {
   match answer {
     :impossible(found) => is_proof(puzzle, found)
     :tiled(tiles) => is_tiling(puzzle, tiles)
-    :unknown(_) => true
+    :unknown(_, _) => true
   }
 }
 
@@ -27,21 +30,32 @@ pub fn solve(puzzle: Puzzle, max_steps: Int) -> Answer {
   claim if result is :tiled(tiles) { is_tiling(puzzle, tiles) }
 
   listed = placements.distinct(puzzle)
-  if weighing.find_numbering(puzzle, listed) is some(found) {
-    if not found.check(puzzle) { panic("the solver's numbering isn't a proof") }
-    prove every tiles: List<Placement> { not is_tiling(puzzle, tiles) } by {
-      rules_out_tilings(puzzle, found, tiles)
-    }
-
-    return :impossible(found)
-  }
-
-  match search.find_tiling(puzzle, listed, max_steps) {
+  if weighing.find_numbering(puzzle, listed) is some(found) { return impossible(puzzle, found) }
+  search_end: SearchEnd = match search.find_tiling(puzzle, listed, max_steps) {
     :found(tiles) => {
       if not tiling.check(puzzle, tiles) { panic("the search's placements aren't a tiling") }
-      :tiled(tiles)
+      return :tiled(tiles)
     }
-    :exhausted => :unknown(:exhausted)
-    :out_of_steps => :unknown(:out_of_steps)
+    :exhausted => :exhausted
+    :out_of_steps => :out_of_steps
   }
+
+  // The hunt comes last, so that no other answer waits for it.
+  match hunt.find_numbering(puzzle, listed) {
+    :found(found) => impossible(puzzle, found)
+    :not_found => :unknown(search_end, :not_found)
+    :gave_up => :unknown(search_end, :gave_up)
+  }
+}
+
+fn impossible(puzzle: Puzzle, take found: Numbering) -> Answer {
+  claim result is :impossible(checked) and is_proof(puzzle, checked)
+  claim every tiles: List<Placement> { not is_tiling(puzzle, tiles) }
+
+  if not found.check(puzzle) { panic("the numbering that was found isn't a proof") }
+  prove every tiles: List<Placement> { not is_tiling(puzzle, tiles) } by {
+    rules_out_tilings(puzzle, found, tiles)
+  }
+
+  :impossible(found)
 }

@@ -8,8 +8,20 @@ test "a proof needs no search" {
 }
 
 test "with no proof and no tiling, the answer is unknown" {
-  expect answer_to(rectangle(2, 2) + "piece domino\n##", max_steps: 1) is :unknown(:out_of_steps)
-  expect answer_to(rectangle(3, 3) + "piece L\n##\n#") is :unknown(:exhausted)
+  expect answer_to(rectangle(2, 2) + "piece domino\n##", max_steps: 1)
+    is :unknown(:out_of_steps, :not_found)
+  expect answer_to(rectangle(3, 5) + "piece U\n#.#\n###") is :unknown(:exhausted, :not_found)
+}
+
+test "an 'at most' proof is given however the search ended" {
+  expect answer_to(rectangle(3, 3) + "piece L\n##\n#", max_steps: each(0, 1, 1000))
+    is :impossible(Numbering { kind: :at_most, .. })
+}
+
+test "an 'at most' proof never displaces another" (small: SmallPuzzle) {
+  puzzle = small.puzzle()
+  found = weighing.find_numbering(puzzle, placements.distinct(puzzle)) else return
+  expect solve(puzzle, 1000) == :impossible(found)
 }
 
 test "the answer agrees with trying everything" (small: SmallPuzzle) {
@@ -17,6 +29,6 @@ test "the answer agrees with trying everything" (small: SmallPuzzle) {
   match answer_to(small.text(), max_steps: 1_000_000) {
     :tiled(_) => expect can_tile
     :impossible(_) => expect not can_tile
-    :unknown(end) => expect end == :exhausted and not can_tile
+    :unknown(end, hunt_end) => expect end == :exhausted and hunt_end == :not_found and not can_tile
   }
 }

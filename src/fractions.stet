@@ -52,3 +52,10 @@ pub fn to_whole_numbers(fractions: [Fraction]) -> List<Integer> {
 
   fractions.map(fraction => fraction.numerator.mul(divide(common, fraction.denominator)))
 }
+
+// Divides the numbers, which can't all be zero, by their greatest common divisor.
+pub fn without_common_factor(numbers: [Integer]) -> List<Integer> {
+  var common = Integer.from_int(0)
+  for number in numbers { common = gcd(common, number) }
+  numbers.map(number => divide(number, common))
+}

@@ -54,5 +54,5 @@ fn main() -> u8 {
     return report_error(:lost_output, "the output is incomplete: {e}")
   }
 
-  if solved is :unknown(_) { Exit.unknown.code } else { Exit.answered.code }
+  if solved is :unknown(_, _) { Exit.unknown.code } else { Exit.answered.code }
 }

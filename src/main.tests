@@ -75,6 +75,173 @@ test "a proof with counts and a modulus" with scenarios {
   })
 }
 
+test "an 'at most' proof" with scenarios {
+  input = "board\n###\n###\n###\n\npiece L\n##\n#.\n"
+  with_tool(() => {
+    expect run_command("", input: input) == CommandResult {
+      stdout: """
+        Impossible. Number the squares like this:
+
+           2 -1  2
+          -1 -1 -1
+           2 -1  2
+
+        Wherever a piece lies, add up the numbers under it:
+          L (any number, may be turned and flipped) covers at most 0 in all 16 placements.
+
+        So the pieces of any tiling would total at most 0.
+        But the board totals 3.
+
+        """,
+    }
+  })
+}
+
+test "an 'at most' proof on a board with a hole" with scenarios {
+  input = "board\n#.###\n#####\n#####\n#####\n#####\n\npiece L\n##\n#.\n"
+  with_tool(() => {
+    expect run_command("", input: input) == CommandResult {
+      stdout: """
+        Impossible. Number the squares like this:
+
+           2     2 -1  2
+          -1 -1 -1 -1 -1
+           2 -1  2 -1  2
+          -1 -1 -1 -1 -1
+           2 -1  2 -1  2
+
+        Wherever a piece lies, add up the numbers under it:
+          L (any number, may be turned and flipped) covers at most 0 in all 58 placements.
+
+        So the pieces of any tiling would total at most 0.
+        But the board totals 3.
+
+        """,
+    }
+  })
+}
+
+test "an 'at most' proof needs no steps" with scenarios {
+  input = "board\n#####\n#####\n#####\n#####\n#####\n\npiece Y\n####\n.#..\n"
+  with_tool(() => {
+    expect run_command("--steps 0", input: input) == CommandResult {
+      stdout: """
+        Impossible. Number the squares like this:
+
+          11 -4 -4 -4 11
+          -4  1  1  1 -4
+          -4  1  1  1 -4
+          -4  1  1  1 -4
+          11 -4 -4 -4 11
+
+        Wherever a piece lies, add up the numbers under it:
+          Y (any number, may be turned and flipped) covers at most 0 in all 64 placements.
+
+        So the pieces of any tiling would total at most 0.
+        But the board totals 5.
+
+        """,
+    }
+  })
+}
+
+test "an 'at most' proof lists each placement's own sum" with scenarios {
+  input = "board\n###\n\npiece domino x2\n##\n\npiece dot\n#\n"
+  with_tool(() => {
+    expect run_command("--placements", input: input) == CommandResult {
+      stdout: """
+        Impossible. Number the squares like this:
+
+           0 -1  0
+
+        Wherever a piece lies, add up the numbers under it:
+          domino (exactly 2, may be turned and flipped) covers at most -1 in all 2 placements.
+          dot (any number, may be turned and flipped) covers at most 0 in all 3 placements.
+
+        So the pieces of any tiling would total at most 2 × -1 = -2.
+        But the board totals -1.
+
+        Every placement, as (row,column) from 1 at the top left:
+          domino (1,1) (1,2): 0 + -1 = -1
+          domino (1,2) (1,3): -1 + 0 = -1
+          dot (1,1): 0 = 0
+          dot (1,2): -1 = -1
+          dot (1,3): 0 = 0
+
+        """,
+    }
+  })
+}
+
+test "counted pieces that are larger than the board get an 'at most' proof" with scenarios {
+  input = "board\n##\n##\n\npiece peg x5\n#\n\npiece dot\n#\n\npiece bar\n###\n"
+  with_tool(() => {
+    expect run_command("", input: input) == CommandResult {
+      stdout: """
+        Impossible. Number the squares like this:
+
+          -1 -1
+          -1 -1
+
+        Wherever a piece lies, add up the numbers under it:
+          peg (exactly 5, may be turned and flipped) covers at most -1 in all 4 placements.
+          dot (any number, may be turned and flipped) covers at most 0 in all 4 placements.
+          bar (any number, may be turned and flipped) fits nowhere, so it may as well count as 0.
+
+        So the pieces of any tiling would total at most 5 × -1 = -5.
+        But the board totals -4.
+
+        """,
+    }
+  })
+}
+
+test "a counted piece's limit is for the moves that it's allowed" with scenarios {
+  input = "board\n####\n##.#\n##.#\n\npiece domino\n##\n\npiece upright x4 fixed\n#\n#\n"
+  with_tool(() => {
+    expect run_command("", input: input) == CommandResult {
+      stdout: """
+        Impossible. Number the squares like this:
+
+           0  0  0  0
+          -1 -1    -1
+           0  0     0
+
+        Wherever a piece lies, add up the numbers under it:
+          domino (any number, may be turned and flipped) covers at most 0 in all 11 placements.
+          upright (exactly 4, may not be turned or flipped) covers at most -1 in all 6 placements.
+
+        So the pieces of any tiling would total at most 4 × -1 = -4.
+        But the board totals -3.
+
+        """,
+    }
+  })
+}
+
+test "an exact proof is preferred to an 'at most' one" with scenarios {
+  input = "board\n.###\n####\n####\n###.\n\npiece domino\n##\n"
+  with_tool(() => {
+    expect run_command("", input: input) == CommandResult {
+      stdout: """
+        Impossible. Number the squares like this:
+
+              1 -1  1
+           1 -1  1 -1
+          -1  1 -1  1
+           1 -1  1
+
+        Wherever a piece lies, add up the numbers under it:
+          domino (any number, may be turned and flipped) covers 0 in all 20 placements.
+
+        So the pieces of any tiling would total 0.
+        But the board totals 2.
+
+        """,
+    }
+  })
+}
+
 test "a tiling, with pieces that share an initial" with scenarios {
   with_tool(() => {
     expect run_command("", input: strip + "piece dot x1\n#") == CommandResult {
@@ -100,6 +267,7 @@ fn unknown(search: Str) -> CommandResult {
       Unknown. Neither a proof nor a tiling was found.
 
       No numbering was found in fractions, or modulo a prime or a power of one up to 32.
+      No "at most" numbering was found either.
       {search}
 
       """,
@@ -112,7 +280,7 @@ test "an unknown answer says how the search ended, and exits with 1" with scenar
       == unknown("The search stopped after 1 step. To go on longer, raise --steps.")
     expect run_command("--steps 2", input: rectangle(2, 3) + "piece domino\n##")
       == unknown("The search stopped after 2 steps. To go on longer, raise --steps.")
-    expect run_command("", input: rectangle(3, 3) + "piece L\n##\n#") == unknown(
+    expect run_command("", input: rectangle(3, 5) + "piece U\n#.#\n###") == unknown(
       "The search ran out of things to try, but that's no reason that readers can check."
     )
   })

@@ -217,3 +217,38 @@ pub fn can_tile(puzzle: Puzzle) -> Bool {
   ways = puzzle.pieces.map(piece => ways_to_lie(puzzle, piece))
   can_finish(puzzle, ways, puzzle.board.keys(), List.filled(puzzle.pieces.size, 0))
 }
+
+// For each piece, returns where the squares of each way to lie come in the board's reading order.
+pub fn positions_by_piece(puzzle: Puzzle) -> List<List<List<Int>>> {
+  squares = puzzle.board.keys()
+  puzzle.pieces.map(piece => ways_to_lie(puzzle, piece).map(way => {
+    way.map(square => Int(squares.find(square) else panic("a square of the board")))
+  }))
+}
+
+// Returns the board's lead under an "at most" numbering, or none if a piece with no count covers
+// more than 0. A counted piece has to fit somewhere.
+pub fn lead(puzzle: Puzzle, ways: [List<List<Int>>], weights: [Int]) -> Int? {
+  var ahead = weights.sum()
+  for index, piece in puzzle.pieces {
+    sums = ways[index].map(way => way.sum(position => weights[position]))
+    if piece.copies is some(copies) {
+      ahead -= copies * (sums.max() else panic("the piece fits"))
+    } else if sums.any(sum => sum > 0) {
+      return none
+    }
+  }
+
+  ahead
+}
+
+// Lists all the weights that add up to at most `total`, ignoring their signs.
+pub fn numberings_up_to(squares: Int, total: Int) -> List<List<Int>> {
+  if squares == 0 { return [[]] }
+  var found = List<List<Int>>()
+  for last in -total..=total {
+    for rest in numberings_up_to(squares - 1, total - last.abs()) { found.push(rest + [last]) }
+  }
+
+  found
+}

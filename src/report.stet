@@ -1,6 +1,6 @@
 // Puts an answer into words.
 import big { Integer }
-import ./answer { Answer, SearchEnd, is_right }
+import ./answer { Answer, HuntEnd, SearchEnd, is_right }
 import ./drawing { Tile }
 import ./modular
 import ./numbering { Numbering }
@@ -11,12 +11,12 @@ pub fn explain(puzzle: Puzzle, answer: Answer, max_steps: Int) -> Text {
   proved require is_right(puzzle, answer)
   claim result.starts_with("Impossible.") == (answer is :impossible(_))
   claim result.starts_with("Possible.") == (answer is :tiled(_))
-  claim result.starts_with("Unknown.") == (answer is :unknown(_))
+  claim result.starts_with("Unknown.") == (answer is :unknown(_, _))
 
   match answer {
     :impossible(numbering) => explain_proof(puzzle, numbering)
     :tiled(tiles) => explain_tiling(puzzle, tiles)
-    :unknown(end) => explain_unknown(end, max_steps)
+    :unknown(search_end, hunt_end) => explain_unknown(search_end, hunt_end, max_steps)
   }
 }
 
@@ -120,10 +120,15 @@ fn labels_for(pieces: [Piece]) -> List<Text> {
   List.filled_by(pieces.size, index => "{index + 1}")
 }
 
-fn explain_unknown(end: SearchEnd, max_steps: Int) -> Text {
+fn explain_unknown(search_end: SearchEnd, hunt_end: HuntEnd, max_steps: Int) -> Text {
   claim result.starts_with("Unknown.")
 
-  search = match end {
+  hunt = match hunt_end {
+    :not_found => `No "at most" numbering was found either.`
+    :gave_up => `The hunt for an "at most" numbering gave up, as the board is large.`
+  }
+
+  search = match search_end {
     :exhausted =>
       "The search ran out of things to try, but that's no reason that readers can check."
     :out_of_steps => "The search stopped after {max_steps.with_noun("step", "steps")}. To go on longer, raise --steps."
@@ -134,6 +139,7 @@ fn explain_unknown(end: SearchEnd, max_steps: Int) -> Text {
     Unknown. Neither a proof nor a tiling was found.
 
     No numbering was found in fractions, or modulo a prime or a power of one up to {largest}.
+    {hunt}
     {search}
 
     """

@@ -237,6 +237,8 @@ test "what's printed for the classics stands up to checking" {
         rectangle(10, 10) + "piece T\n###\n.#",
         rectangle(9, 5) + "piece Z\n..#\n###\n#",
         rectangle(8, 8) + "piece T\n###\n.#",
+        rectangle(8, 8) + "piece S\n.##\n##",
+        rectangle(5, 5) + "piece Y x5\n####\n.#",
         rectangle(4, 5) + tetrominoes,
         rectangle(5, 8) + tetrominoes.replace("x1", "x2"),
       )

@@ -13,11 +13,7 @@ pub fn find_numbering(puzzle: Puzzle, placements: [Placement]) -> Numbering? {
 
   // It's simpler for every piece to cover zero, so the counts are a last resort.
   if by_equations(puzzle, placements, counted: []) is some(numbering) { return numbering }
-  var counted = List<Counted>()
-  for piece, details in puzzle.pieces {
-    if details.copies is some(copies) { counted.push(Counted { piece, copies }) }
-  }
-
+  counted = counted_pieces(puzzle)
   if counted.is_empty() { none } else { by_equations(puzzle, placements, counted) }
 }
 
@@ -58,10 +54,20 @@ fn by_unreached_square(puzzle: Puzzle, placements: [Placement]) -> Numbering? {
 }
 
 // A piece whose share is solved for. Any other piece has to cover zero.
-data Counted { piece: Size, copies: Int }
+pub data Counted { piece: Size, copies: Int }
+
+pub fn counted_pieces(puzzle: Puzzle) -> List<Counted> {
+  var counted = List<Counted>()
+  for piece, details in puzzle.pieces {
+    if details.copies is some(copies) { counted.push(Counted { piece, copies }) }
+  }
+
+  counted
+}
 
 fn by_equations(puzzle: Puzzle, placements: [Placement], counted: [Counted]) -> Numbering? {
-  system = equations_for(puzzle, placements, counted)
+  var system = equations_for(puzzle, placements, counted)
+  system.equations.sort_by(unknowns => unknowns[unknowns.size - 1])
   var found = List<Numbering>()
   if linear.solve(Rational {}, system) is some(solution) {
     values = fractions.to_whole_numbers(solution)
@@ -87,7 +93,8 @@ fn by_equations(puzzle: Puzzle, placements: [Placement], counted: [Counted]) -> 
 }
 
 // The unknowns are minus the share of each counted piece, and then the weight of each square.
-fn equations_for(puzzle: Puzzle, placements: [Placement], counted: [Counted]) -> System {
+// There's one equation for each placement, in order.
+pub fn equations_for(puzzle: Puzzle, placements: [Placement], counted: [Counted]) -> System {
   equations = placements.map(placement => {
     var unknowns = placement.positions(puzzle).map(position => Size(counted.size + position))
     if counted.find_where(each => each.piece == placement.piece) is some(at) { unknowns.push(at) }
@@ -95,7 +102,7 @@ fn equations_for(puzzle: Puzzle, placements: [Placement], counted: [Counted]) ->
   })
 
   System {
-    equations: equations.sorted_by(unknowns => unknowns[unknowns.size - 1]),
+    equations,
     multiplicities: counted.map(each => each.copies) + List.filled(puzzle.board.size, 1),
   }
 }

@@ -1,0 +1,67 @@
+// Hunts for a numbering under which each piece covers at most so much.
+import big { Integer }
+import ./fractions
+import ./linear { System }
+import ./numbering { Numbering }
+import ./placements { Placement }
+import ./puzzle { Puzzle }
+import ./simplex { Column, Entry, Program }
+import ./weighing { Counted }
+
+pub type Outcome = found(Numbering) | not_found | gave_up
+
+// On a board of up to this many squares, the hunt is exact, and never gives up.
+const small_board = 150
+
+// Each counted piece has to fit somewhere, or it has no limit. If one doesn't, there's an exact
+// numbering.
+pub fn find_numbering(puzzle: Puzzle, placements: [Placement]) -> Outcome {
+  if puzzle.board.size > small_board { return :gave_up }
+  counted = weighing.counted_pieces(puzzle)
+  system = weighing.equations_for(puzzle, placements, counted)
+  :prices(prices) = simplex.solve(program_for(system, counted)) else return :not_found
+  weights = prices.chunks(2).map(pair => pair[0].sub(pair[1]))[counted.size..]
+  :found(with_limits(puzzle, placements, weights))
+}
+
+// The program asks how often the board can be covered with fractions of placements, if each square
+// may be out by 1 and the counts may not. Each unknown has a row for too little and one for too
+// much, and the difference between their prices is its value. The prices say that no placement
+// covers more than its limit, and that the lead is at least 1. Their cost is then the sum of the
+// weights, ignoring signs.
+fn program_for(system: System, counted: [Counted]) -> Program {
+  board = List.filled_by(system.multiplicities.size, at => entries(at, system.multiplicities[at]))
+  columns = system.equations.map(unknowns => Column {
+    gain: 0,
+    entries: unknowns.flat_map(unknown => entries(unknown, -1)),
+  })
+
+  Program {
+    columns: columns + [Column { gain: 1, entries: board.flat_map(pair => pair) }],
+    limits: List.filled_by(2 * board.size, row => Size(Int(row / 2 >= counted.size))),
+  }
+}
+
+fn entries(unknown: Size, factor: Int) -> List<Entry> {
+  [Entry { row: 2 * unknown, factor }, Entry { row: 2 * unknown + 1, factor: -factor }]
+}
+
+// Takes any common factor out of the weights, and gives each counted piece the most that it covers.
+fn with_limits(puzzle: Puzzle, placements: [Placement], weights: [Integer]) -> Numbering {
+  var numbering = Numbering { weights: Map(), shares: [], kind: :at_most }
+  for at, weight in fractions.without_common_factor(weights) {
+    numbering.weights[puzzle.board.key_at(at)] = weight
+  }
+
+  var limits: List<Integer?> =
+    puzzle.pieces.map(piece => if piece.copies is none { Integer.from_int(0) } else { none })
+  for placement in placements {
+    if puzzle.pieces[placement.piece].copies is none { continue }
+    covered = numbering.sum(placement.squares(puzzle))
+    if limits[placement.piece] is some(limit) and limit.compare(covered) >= 0 { continue }
+    limits[placement.piece] = covered
+  }
+
+  numbering.shares = limits.map(limit => limit else panic("a counted piece fits somewhere"))
+  numbering
+}
