@@ -1,5 +1,6 @@
 // Settles a puzzle. The solver, the search and the hunt only propose answers, and the proved checks
 // decide.
+import ./cover { rules_out_at_most }
 import ./hunt
 import ./numbering { Numbering, is_proof, rules_out_tilings }
 import ./placements { Placement }
@@ -21,6 +22,12 @@ pub spec fn is_right(puzzle: Puzzle, answer: Answer) -> Bool {
   }
 }
 
+pub spec fn has_no_at_most_proof(puzzle: Puzzle) -> Bool {
+  every other: Numbering {
+    if other.kind is :at_most { not is_proof(puzzle, other) }
+  }
+}
+
 pub fn solve(puzzle: Puzzle, max_steps: Int) -> Answer {
   claim if result is :impossible(found) { is_proof(puzzle, found) }
   claim if result is :impossible(_) {
@@ -29,11 +36,22 @@ pub fn solve(puzzle: Puzzle, max_steps: Int) -> Answer {
 
   claim if result is :tiled(tiles) { is_tiling(puzzle, tiles) }
 
+  // On a board of up to 150 squares, no "at most" numbering is missed.
+  claim if puzzle.board.size <= 150 and result is not :impossible(_) {
+    has_no_at_most_proof(puzzle)
+  }
+
   listed = placements.distinct(puzzle)
   if weighing.find_numbering(puzzle, listed) is some(found) { return impossible(puzzle, found) }
   search_end: SearchEnd = match search.find_tiling(puzzle, listed, max_steps) {
     :found(tiles) => {
       if not tiling.check(puzzle, tiles) { panic("the search's placements aren't a tiling") }
+      prove every other: Numbering {
+        if is_proof(puzzle, other) { not is_tiling(puzzle, tiles) }
+      } by {
+        rules_out_tilings(puzzle, other, tiles)
+      }
+
       return :tiled(tiles)
     }
     :exhausted => :exhausted
@@ -43,7 +61,16 @@ pub fn solve(puzzle: Puzzle, max_steps: Int) -> Answer {
   // The hunt comes last, so that no other answer waits for it.
   match hunt.find_numbering(puzzle, listed) {
     :found(found) => impossible(puzzle, found)
-    :not_found => :unknown(search_end, :not_found)
+    :ruled_out(layers) => {
+      if not layers.check(puzzle) { panic("the hunt's piles aren't a cover") }
+      prove every other: Numbering {
+        if other.kind is :at_most { not is_proof(puzzle, other) }
+      } by {
+        rules_out_at_most(puzzle, layers, other)
+      }
+
+      :unknown(search_end, :not_found)
+    }
     :gave_up => :unknown(search_end, :gave_up)
   }
 }

@@ -1,5 +1,6 @@
 // Hunts for a numbering under which each piece covers at most so much.
 import big { Integer }
+import ./cover { Cover, Pile }
 import ./fractions
 import ./linear { System }
 import ./numbering { Numbering }
@@ -8,7 +9,7 @@ import ./puzzle { Puzzle }
 import ./simplex { Column, Entry, Program }
 import ./weighing { Counted }
 
-pub type Outcome = found(Numbering) | not_found | gave_up
+pub type Outcome = found(Numbering) | ruled_out(Cover) | gave_up
 
 // On a board of up to this many squares, the hunt is exact, and never gives up.
 const small_board = 150
@@ -16,12 +17,25 @@ const small_board = 150
 // Each counted piece has to fit somewhere, or it has no limit. If one doesn't, there's an exact
 // numbering.
 pub fn find_numbering(puzzle: Puzzle, placements: [Placement]) -> Outcome {
+  claim if puzzle.board.size <= small_board { result is :found(_) | :ruled_out(_) }
+
   if puzzle.board.size > small_board { return :gave_up }
   counted = weighing.counted_pieces(puzzle)
   system = weighing.equations_for(puzzle, placements, counted)
-  :prices(prices) = simplex.solve(program_for(system, counted)) else return :not_found
-  weights = prices.chunks(2).map(pair => pair[0].sub(pair[1]))[counted.size..]
-  :found(with_limits(puzzle, placements, weights))
+  match simplex.solve(program_for(system, counted)) {
+    :prices(prices) => {
+      weights = prices.chunks(2).map(pair => pair[0].sub(pair[1]))[counted.size..]
+      :found(with_limits(puzzle, placements, weights))
+    }
+    :unbounded(amounts) => :ruled_out(cover_from(placements, amounts))
+  }
+}
+
+// The last amount is the board's, and the others are the placements'.
+fn cover_from(placements: [Placement], amounts: [Integer]) -> Cover {
+  piles =
+    List.filled_by(placements.size, at => Pile { placement: placements[at], height: amounts[at] })
+  Cover { piles: piles.filter(pile => not pile.height.is_zero()), depth: amounts[placements.size] }
 }
 
 // The program asks how often the board can be covered with fractions of placements, if each square

@@ -5,7 +5,9 @@ fn find(puzzle: Puzzle) -> Outcome { find_numbering(puzzle, placements.distinct(
 
 // Returns the weights of a valid numbering, in reading order.
 fn weights_for(puzzle: Puzzle) -> List<Int>? {
-  :found(numbering) = find(puzzle) else return none
+  outcome = find(puzzle)
+  if outcome is :ruled_out(layers) { expect layers.check(puzzle) }
+  :found(numbering) = outcome else return none
   expect numbering.kind == :at_most and numbering.check(puzzle)
   numbering.weights.values().map(weight => weight.to_int() else panic("a small weight"))
 }
@@ -45,5 +47,6 @@ test "counts may be as large as an Int" {
 test "a board of 150 squares is settled either way" {
   set_time_limit(120s)
   expect weights_for(reader.read(rectangle(10, 15) + "piece F\n.##\n##\n.#")) is not none
-  expect find(reader.read(rectangle(10, 15) + "piece Y\n####\n.#")) == :not_found
+  tileable = reader.read(rectangle(10, 15) + "piece Y\n####\n.#")
+  expect find(tileable) is :ruled_out(layers) and layers.check(tileable)
 }
