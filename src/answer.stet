@@ -71,6 +71,7 @@ pub fn solve(puzzle: Puzzle, max_steps: Int) -> Answer {
 
       :unknown(search_end, :not_found)
     }
+    :not_found => :unknown(search_end, :not_found)
     :gave_up => :unknown(search_end, :gave_up)
   }
 }

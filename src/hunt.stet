@@ -6,20 +6,27 @@ import ./linear { System }
 import ./numbering { Numbering }
 import ./placements { Placement }
 import ./puzzle { Puzzle }
+import ./rounding
+import ./search
 import ./simplex { Column, Entry, Program }
 import ./weighing { Counted }
+import ./work { Budget }
 
-pub type Outcome = found(Numbering) | ruled_out(Cover) | gave_up
+// Only a cover shows that there's no numbering. `not_found` rests on an estimate.
+pub type Outcome = found(Numbering) | ruled_out(Cover) | not_found | gave_up
 
 // On a board of up to this many squares, the hunt is exact, and never gives up.
 const small_board = 150
+
+// On a larger board it may do this much work, which takes up to six seconds or so.
+const max_work = 8_000_000_000
 
 // Each counted piece has to fit somewhere, or it has no limit. If one doesn't, there's an exact
 // numbering.
 pub fn find_numbering(puzzle: Puzzle, placements: [Placement]) -> Outcome {
   claim if puzzle.board.size <= small_board { result is :found(_) | :ruled_out(_) }
 
-  if puzzle.board.size > small_board { return :gave_up }
+  if puzzle.board.size > small_board { return on_large_board(puzzle, placements, Budget(max_work)) }
   counted = weighing.counted_pieces(puzzle)
   system = weighing.equations_for(puzzle, placements, counted)
   match simplex.solve(program_for(system, counted)) {
@@ -28,6 +35,40 @@ pub fn find_numbering(puzzle: Puzzle, placements: [Placement]) -> Outcome {
       :found(with_limits(puzzle, placements, weights))
     }
     :unbounded(amounts) => :ruled_out(cover_from(placements, amounts))
+  }
+}
+
+fn on_large_board(puzzle: Puzzle, placements: [Placement], take budget: Budget) -> Outcome {
+  if by_area(puzzle) is some(numbering) { return :found(numbering) }
+
+  // Setting up, and checking and printing a proof, all go through each piece in up to eight poses
+  // on every square. On a huge board, that alone would take too long.
+  for piece in puzzle.pieces {
+    budget.spend(1000 * puzzle.board.size * (piece.shape.size + 1)) catch _ { return :gave_up }
+  }
+
+  by_rounding(puzzle, placements, budget)
+}
+
+// Numbers every square -1, if the counted pieces alone are larger than the board.
+fn by_area(puzzle: Puzzle) -> Numbering? {
+  if search.area_beyond_counts(puzzle) is not none { return none }
+  limits = puzzle.pieces.map(piece => if piece.copies is none { 0 } else { -piece.shape.size })
+  Numbering {
+    weights: Map.of(puzzle.board.keys(), square => (square, Integer.from_int(-1))),
+    shares: limits.map(limit => Integer.from_int(limit)),
+    kind: :at_most,
+  }
+}
+
+fn by_rounding(puzzle: Puzzle, placements: [Placement], take budget: Budget) -> Outcome {
+  counted = weighing.counted_pieces(puzzle)
+  system = weighing.equations_for(puzzle, placements, counted)
+  match rounding.find_weights(system, counted.size, budget) {
+    :found(weights) =>
+      :found(with_limits(puzzle, placements, weights.map(n => Integer.from_int(n))))
+    :not_found => :not_found
+    :gave_up => :gave_up
   }
 }
 

@@ -50,3 +50,54 @@ test "a board of 150 squares is settled either way" {
   tileable = reader.read(rectangle(10, 15) + "piece Y\n####\n.#")
   expect find(tileable) is :ruled_out(layers) and layers.check(tileable)
 }
+
+fn largest(weights: [Int]) -> Int? { weights.map(weight => weight.abs()).max() }
+
+const s_piece = "piece S\n.##\n##"
+
+test "S tetrominoes on 20 by 20 get small numbers, with a count or without" {
+  piece = each(s_piece, "piece S x100\n.##\n##", "piece S no-flips\n.##\n##")
+  weights = weights_for(reader.read(rectangle(20, 20) + piece)) else panic("there's a proof")
+  expect largest(weights) is 1 | 2
+}
+
+test "a large board with a local fault has zeros everywhere else" {
+  board = "board\n#{".".repeat(22)}#\n{"#".repeat(24)}\n#.{"#".repeat(20)}.#\n"
+  puzzle = reader.read(board + "..{"#".repeat(20)}\n".repeat(17) + "piece domino\n##")
+  expect weights_for(puzzle)?.filter(weight => weight != 0).sorted() == [-1, -1, 1, 1, 1, 1]
+}
+
+test "the hunt is exact on 150 squares, and an estimate on 151" {
+  pieces = "piece domino\n##\npiece bar x1\n###\npiece dot\n#"
+  expect find(reader.read(rectangle(1, 150) + pieces)) is :ruled_out(_)
+  expect find(reader.read(rectangle(1, 151) + pieces)) == :not_found
+}
+
+test "too many counted squares are proved on any board, with no work to spend" {
+  puzzle =
+    reader.read(rectangle(20, 20) + "piece a x{each(201, Int.max_value())}\n##\npiece dot\n#")
+  expect on_large_board(puzzle, placements.distinct(puzzle), Budget(0)) is :found(numbering)
+    and numbering.check(puzzle)
+}
+
+test "with too little work the hunt gives up, and never says that there's nothing" {
+  puzzle = reader.read(rectangle(20, 20) + s_piece)
+  (work, is_enough) = each((0, false), (2_000_000, false), (2_300_000, false), (3_000_000, true))
+  outcome = on_large_board(puzzle, placements.distinct(puzzle), Budget(work))
+  expect if is_enough {
+    outcome is :found(found) and found.check(puzzle)
+  } else {
+    outcome == :gave_up
+  }
+}
+
+test "rounding finds a numbering just when the exact hunt does" (small: SmallPuzzle) {
+  puzzle = small.puzzle()
+  if model.positions_by_piece(puzzle).any(list => list.is_empty()) { return }
+  outcome = on_large_board(puzzle, placements.distinct(puzzle), Budget(max_work))
+  if find(puzzle) is :found(_) {
+    expect outcome is :found(numbering) and numbering.check(puzzle)
+  } else {
+    expect outcome == :not_found
+  }
+}

@@ -289,6 +289,15 @@ test "an 'at most' proof gives each limit, and each placement's own sum" {
   check_printed_list(puzzle, Proof(puzzle, text), list_placements(puzzle, :impossible(numbering)))
 }
 
+test "an unknown answer says if the hunt gave up" {
+  puzzle = reader.read(rectangle(2, 2) + "piece domino\n##")
+  expect explain(puzzle, :unknown(:out_of_steps, :gave_up), 0).lines()[2..] == [
+    "No numbering was found in fractions, or modulo a prime or a power of one up to 32.",
+    `The hunt for an "at most" numbering gave up, as the board is large.`,
+    "The search stopped after 0 steps. To go on longer, raise --steps.",
+  ]
+}
+
 test "a large count of placements is exact" {
   puzzle = reader.read(rectangle(25, 25) + "piece domino\n##")
   expect explain(puzzle, answer.solve(puzzle, 0), 0).contains(" in all 1,200 placements.")

@@ -56,7 +56,7 @@ pub fn find_tiling(puzzle: Puzzle, placements: [Placement], max_steps: Int) -> O
 }
 
 // Returns none if the counted pieces alone are larger than the board.
-fn area_beyond_counts(puzzle: Puzzle) -> Size? {
+pub fn area_beyond_counts(puzzle: Puzzle) -> Size? {
   var spare: Size = puzzle.board.size
   for piece in puzzle.pieces {
     if piece.copies is some(copies) {

@@ -54,6 +54,18 @@ check 0 'which is 4 modulo 8.' large
 # T tetrominoes can't tile this, but no numbering says so, and the search runs to its default bound.
 { echo board; rows 24 22; printf 'piece T\n###\n.#\n'; } > large
 check 1 'stopped after 1,000,000 steps' large
+check 1 'No "at most" numbering was found either.' large
+
+{ echo board; rows 20 20; printf 'piece S\n.##\n##\n'; } > large
+check 0 'would total at most 0.' large
+{ echo board; rows 300 300; printf 'piece S\n.##\n##\n'; } > large
+check 0 'would total at most 0.' large
+{ echo board; rows 300 300; printf 'piece domino x45001\n##\npiece dot\n#\n'; } > large
+check 0 'would total at most 45001 × -2 = -90002.' large
+
+# The estimate for a long strip settles too slowly, so this uses all of the hunt's work.
+{ echo board; rows 100000 1; printf 'piece domino\n##\n'; } > large
+check 1 'The hunt for an "at most" numbering gave up, as the board is large.' --steps 0 large
 
 if [ -w /dev/full ]; then
   code=0

@@ -1,0 +1,27 @@
+import ./model { rectangle }
+import ./placements
+import ./reader
+import ./weighing
+
+fn settled(text: Str) -> Estimate {
+  puzzle = reader.read(text)
+  counted = weighing.counted_pieces(puzzle)
+  system = weighing.equations_for(puzzle, placements.distinct(puzzle), counted)
+  var estimate = Estimate(system, counted.size)
+  for _ in 0..1000 { estimate.improve(system) }
+  estimate
+}
+
+test "the estimate comes to a valid numbering" {
+  estimate = settled(rectangle(3, 3) + "piece L\n##\n#")
+  for at, sevenths in [2.0, -1.0, 2.0, -1.0, -1.0, -1.0, 2.0, -1.0, 2.0] {
+    expect estimate.values[at].is_near(sevenths / 7.0, 1e-6)
+  }
+
+  expect not estimate.is_even()
+}
+
+test "a board that can be tiled is covered evenly" {
+  pieces = each("piece L\n##\n#", "piece L x5\n##\n#\npiece domino\n##\npiece dot x1\n#")
+  expect settled(rectangle(6, 6) + pieces).is_even()
+}
