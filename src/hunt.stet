@@ -21,6 +21,10 @@ const small_board = 150
 // On a larger board it may do this much work, which takes up to six seconds or so.
 const max_work = 8_000_000_000
 
+// If the plainest numbering goes beyond this, some work is spent on looking for smaller numbers.
+const easy_number = 20
+const work_for_smaller = 1_000_000_000
+
 // Each counted piece has to fit somewhere, or it has no limit. If one doesn't, there's an exact
 // numbering.
 pub fn find_numbering(puzzle: Puzzle, placements: [Placement]) -> Outcome {
@@ -32,10 +36,26 @@ pub fn find_numbering(puzzle: Puzzle, placements: [Placement]) -> Outcome {
   match simplex.solve(program_for(system, counted)) {
     :prices(prices) => {
       weights = prices.chunks(2).map(pair => pair[0].sub(pair[1]))[counted.size..]
-      :found(with_limits(puzzle, placements, weights))
+      :found(made_smaller(puzzle, placements, with_limits(puzzle, placements, weights)))
     }
     :unbounded(amounts) => :ruled_out(cover_from(placements, amounts))
   }
+}
+
+fn made_smaller(puzzle: Puzzle, placements: [Placement], take plainest: Numbering) -> Numbering {
+  if largest_number(plainest).compare(Integer.from_int(easy_number)) <= 0 { return plainest }
+  if by_area(puzzle) is some(numbering) { return numbering }
+  :found(rounded) = by_rounding(puzzle, placements, Budget(work_for_smaller)) else return plainest
+  if largest_number(rounded).compare(largest_number(plainest)) < 0 { rounded } else { plainest }
+}
+
+fn largest_number(numbering: Numbering) -> Integer {
+  var largest = Integer.from_int(0)
+  for _, weight in numbering.weights {
+    if weight.abs().compare(largest) > 0 { largest = weight.abs() }
+  }
+
+  largest
 }
 
 fn on_large_board(puzzle: Puzzle, placements: [Placement], take budget: Budget) -> Outcome {

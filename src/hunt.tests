@@ -101,3 +101,48 @@ test "rounding finds a numbering just when the exact hunt does" (small: SmallPuz
     expect outcome == :not_found
   }
 }
+
+test "the plainest numbering is kept if it stays within 20" {
+  weights = weights_for(reader.read(rectangle(9, 10) + "piece N no-flips\n##\n.###"))
+  expect largest(weights else panic("there's a proof")) == 19
+}
+
+test "a number beyond 20 gives way to smaller ones" {
+  // The plainest numberings go up to 277 and 23.
+  text = each(rectangle(6, 10) + "piece F\n.##\n##\n.#", rectangle(5, 6) + "piece Y\n####\n.#")
+  weights = weights_for(reader.read(text)) else panic("there's a proof")
+  expect largest(weights) is some(1..=7)
+}
+
+// Returns the weights that are printed if this is the plainest numbering of three squares.
+fn after_making_smaller(pieces: Str, plainest: [Int]) -> List<Int?> {
+  puzzle = reader.read(rectangle(1, 3) + pieces)
+  listed = placements.distinct(puzzle)
+  numbering = with_limits(puzzle, listed, plainest.map(weight => Integer.from_int(weight)))
+  made_smaller(puzzle, listed, numbering).weights.values().map(weight => weight.to_int())
+}
+
+test "20 is the last number that's kept, either side of zero" {
+  expect after_making_smaller("piece a\n##", [20, -20, 1]) == [20, -20, 1]
+  expect after_making_smaller("piece a\n##", [20, -21, 2]) == [1, -1, 1]
+  expect after_making_smaller("piece a x2\n##\npiece dot\n#", [-1, -21, 0]) == [-1, -1, -1]
+}
+
+const small_pieces: List<Text> =
+  ["###", "##\n#", "####", "##\n##", "###\n.#", ".##\n##", "###\n#"] + model.pentominoes
+
+test "no number goes beyond 50 on a rectangle up to 10 by 10 with one small piece" {
+  set_time_limit(120s)
+  drawing = each(small_pieces)
+  moves = each("", "no-flips", "fixed")
+  for rows in 1..=10 {
+    for columns in 1..=10 {
+      copies = max(rows * columns / drawing.count("#"), 1)
+      for count in ["", "x{copies}"] {
+        puzzle = reader.read(rectangle(rows, columns) + "piece P {moves} {count}\n{drawing}")
+        if weighing.find_numbering(puzzle, placements.distinct(puzzle)) is not none { continue }
+        if weights_for(puzzle) is some(weights) { expect largest(weights) is some(1..=50) }
+      }
+    }
+  }
+}
