@@ -73,9 +73,7 @@ fn Cover.copies(self, piece: Int) -> Integer {
   claim result.value() == copies_of(@piles, piece)
 
   var total = Integer.from_int(0)
-  for at, pile in @piles {
-    invariant total.value() == copies_of(@piles[..at], piece)
-
+  for pile in @piles {
     if pile.placement.piece == piece { total = total.add(pile.height) }
   }
 

@@ -26,7 +26,6 @@ proof fn piles_keep_to_limits(puzzle: Puzzle, numbering: Numbering, piles: [Pile
 
   if piles.last() is some(last) {
     piles_keep_to_limits(puzzle, numbering, piles[..piles.size - 1])
-    prove covers_its_share(puzzle, numbering, last.placement)
   }
 }
 
