@@ -1,6 +1,6 @@
 # Why It Won't Tile
 
-`wont-tile` proves that a board can't be covered by given pieces. It lists every placement, and solves for a numbering of the squares under which each piece covers zero but the board doesn't total zero. If it finds none, it tries a bounded search for a tiling. If that finds nothing either, it says that the answer is unknown.
+`wont-tile` proves that a board can't be covered by given pieces. It lists every placement, and solves for a numbering of the squares under which each piece covers zero but the board doesn't total zero. If it finds none, it tries a bounded search for a tiling. If that finds nothing either, it hunts for a numbering under which each piece covers *at most* so much. Failing that, it says that the answer is unknown.
 
     stet build -o wont-tile
     ./wont-tile examples/chessboard.txt
@@ -26,6 +26,30 @@ But the board totals 2.
 
 The weights are solved for in exact fractions, which are then scaled to whole numbers, and modulo each prime or power of a prime up to 32. examples/ also has two modular proofs, and a puzzle that can be tiled.
 
+## "At most" proofs
+
+    ./wont-tile examples/corners.txt
+
+```text
+Impossible. Number the squares like this:
+
+   2 -1  2
+  -1 -1 -1
+   2 -1  2
+
+Wherever a piece lies, add up the numbers under it:
+  L (any number, may be turned and flipped) covers at most 0 in all 16 placements.
+
+So the pieces of any tiling would total at most 0.
+But the board totals 3.
+```
+
+A piece with no count covers at most 0. A counted piece's limit is the most that it covers anywhere, which may be negative. The board totals more than the counts times their limits, and the difference is its *lead*. Such a proof is only given where there's no other, and the search found no tiling.
+
+- **On up to 150 squares,** it's always found if there is one. You get the numbering whose numbers, added up without their signs and divided by the lead, come to the least. If that has a number beyond 20, either side of zero, you get one with smaller numbers instead, if any is found. On a rectangle up to 10 by 10 with one tromino, tetromino or pentomino, no number goes beyond 50, and the answer takes under a second. Many pieces take longer, up to 20 seconds for the 108 heptominoes with counts.
+- **On a larger board,** the hunt looks for any numbering with small numbers, and may miss one. It gives up after a fixed amount of work, which is the same on every run and adds no more than about ten seconds. "Unknown" then says that it gave up. S tetrominoes on 20 by 20 are proved at once, and on 1,000 by 1,000 the hunt adds five seconds. On a board much larger than that, it gives up without starting.
+- **Counted pieces that are larger than the board** get a proof on a board of any size. Checking and printing it take about five seconds for each million squares.
+
 ## Drawing a puzzle
 
 ```text
@@ -43,11 +67,11 @@ piece domino
 ##
 ```
 
-`#` is a square, and `.` or a space is a gap. A blank line ends a drawing. A piece may be turned, flipped and used any number of times, unless its name is followed by:
+`#` is a square, and `.` or a space is a gap. A blank line ends a drawing, and a line with only a comment is skipped, however it's indented. So draw an empty row as `.`. A piece may be turned, flipped and used any number of times, unless its name is followed by:
 
 | Option | Meaning |
 |-|-|
-| `x2` | Exactly two copies are used. In a proof, such a piece may cover a fixed number other than zero. |
+| `x2` | Exactly two copies are used. In a proof, such a piece may cover a fixed number other than zero, or have one as its limit. |
 | `no-flips` | It may be turned, but not flipped. |
 | `fixed` | It may only slide. |
 
@@ -64,25 +88,31 @@ Most hand-drawn puzzles take well under a second, and a 1,000 by 1,000 chessboar
 
 ## What's proved
 
-- A numbering that passes the check holds for every legal placement, including the allowed turns and flips, and then no tiling exists.
+- A numbering of any kind that passes the check holds for every legal placement, including the allowed turns and flips, and then no tiling exists.
+- Under an "at most" numbering that passes the check, no legal placement covers more than its piece's limit, and the board totals more than the counts times their limits. Printing the limits is only tested.
+- If the board can be covered evenly with fractions of pieces, in the counts that were given, then no "at most" numbering exists.
 - A tiling that passes the check covers each square exactly once, with legal placements, and has the right number of each counted piece.
-- Neither check says no to an answer that meets its definition.
+- No check says no to an answer that meets its definition.
 - The list of placements has every set of squares that a piece can legally cover, exactly once for that piece, and nothing else. Counting and printing that list are only tested.
 - The report is only ever given a numbering or a tiling that's right for its puzzle. It begins with "Impossible." for a numbering, "Possible." for a tiling, and "Unknown." for neither. The rest of its text is only tested.
 - The marks that are chosen for a tiling's pieces are all different. Drawing them is only tested.
 
-A legal placement is defined in src/placements.stet, a tiling in src/tiling.stet, and a proof in src/numbering.stet. The proofs start from the puzzle as it was read. They don't say that an answer is found, or that the program finishes without a panic.
+A legal placement is defined in src/placements.stet, a tiling in src/tiling.stet, a proof in src/numbering.stet, and an even cover in src/cover.stet. The proofs start from the puzzle as it was read. They don't say that an answer is found, or that the program finishes without a panic.
 
 ## What's checked on every run
 
-The solver and the search aren't proved. Whatever they propose goes through the checks above, and a wrong proposal would stop the program before it printed anything.
+The solver, the search and the hunt aren't proved. Whatever they propose goes through the checks above, and a wrong proposal would stop the program before it printed anything.
+
+That no "at most" numbering is missed on up to 150 squares is checked on every run too. There it's proved that the answer is only "unknown" once an even cover has passed its check, so that no such numbering exists.
 
 ## What's only tested
 
 - Reading the drawings, and refusing a mistake. Generated puzzles are written out in several layouts and read back.
 - Printing the answer. The tests read back a proof with its working, a tiling with its key, and the list of placements with its sums, and check them against a separate model of the rules.
 - That a numbering is found whenever there's one in the arithmetic that's tried. Each modulus has a puzzle that needs it. The solver is compared with plain elimination in every modulus, with a very large prime standing for fractions, and with trying all values in five small moduli.
-- Which numbering is printed when there are several.
+- Which numbering is printed when there are several. An "at most" one is compared with all those whose numbers add up to 4 or less without their signs, on small puzzles.
+- That an "at most" numbering has no common factor, that each counted piece reaches its limit, and that the numbers stay within 50 on every one of the rectangles above.
+- That the hunt comes to an answer on up to 150 squares, what it finds on larger boards, and that it gives up when its work is spent. Its times were measured by hand.
 - That the search keeps to its bound, and finds a tiling if there's one and it has enough steps. This is compared with trying everything, and tried on boards that were cut into their pieces.
 - That a step of the search stays quick on a huge board, and that a square that no piece reaches is found quickly.
 - The options and the exit codes.
