@@ -29,7 +29,7 @@ pub spec fn is_cover(puzzle: Puzzle, cover: Cover) -> Bool {
     })
     and (every square in puzzle.board { depth_at(puzzle, cover.piles, square) == depth })
     and (every index, piece in puzzle.pieces {
-      if piece.copies is some(copies) { copies_of(cover.piles, index) == depth * copies }
+      if piece.supply is :exactly(copies) { copies_of(cover.piles, index) == depth * copies }
     })
 }
 
@@ -82,11 +82,11 @@ fn Cover.copies(self, piece: Int) -> Integer {
 
 fn Cover.counts_match(self, puzzle: Puzzle) -> Bool {
   claim result == every index, piece in puzzle.pieces {
-    if piece.copies is some(copies) { copies_of(@piles, index) == @depth.value() * copies }
+    if piece.supply is :exactly(copies) { copies_of(@piles, index) == @depth.value() * copies }
   }
 
   for index, piece in puzzle.pieces {
-    if piece.copies is some(copies) and @copies(index).compare(@depth.mul_int(copies)) != 0 {
+    if piece.supply is :exactly(copies) and @copies(index).compare(@depth.mul_int(copies)) != 0 {
       return false
     }
   }

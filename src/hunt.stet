@@ -73,7 +73,8 @@ fn on_large_board(puzzle: Puzzle, placements: [Placement], take budget: Budget) 
 // Numbers every square -1, if the counted pieces alone are larger than the board.
 fn by_area(puzzle: Puzzle) -> Numbering? {
   if search.area_beyond_counts(puzzle) is not none { return none }
-  limits = puzzle.pieces.map(piece => if piece.copies is none { 0 } else { -piece.shape.size })
+  limits =
+    puzzle.pieces.map(piece => if piece.supply is :unlimited { 0 } else { -piece.shape.size })
   Numbering {
     weights: Map.of(puzzle.board.keys(), square => (square, Integer.from_int(-1))),
     shares: limits.map(limit => Integer.from_int(limit)),
@@ -129,9 +130,9 @@ fn with_limits(puzzle: Puzzle, placements: [Placement], weights: [Integer]) -> N
   }
 
   var limits: List<Integer?> =
-    puzzle.pieces.map(piece => if piece.copies is none { Integer.from_int(0) } else { none })
+    puzzle.pieces.map(piece => if piece.supply is :unlimited { Integer.from_int(0) } else { none })
   for placement in placements {
-    if puzzle.pieces[placement.piece].copies is none { continue }
+    if puzzle.pieces[placement.piece].supply is :unlimited { continue }
     covered = numbering.sum(placement.squares(puzzle))
     if limits[placement.piece] is some(limit) and limit.compare(covered) >= 0 { continue }
     limits[placement.piece] = covered

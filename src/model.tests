@@ -85,6 +85,11 @@ pub fn rectangle(rows: Size, columns: Size) -> Text {
   "board\n" + ("#".repeat(columns) + "\n").repeat(rows)
 }
 
+// Returns the copies that every tiling has to use.
+pub fn required(piece: Piece) -> Int {
+  if piece.supply is :exactly(copies) { copies } else { 0 }
+}
+
 fn pictures(piece: Piece) -> List<List<Square>> {
   var found: List<List<Square>> = [piece.shape]
   if piece.moves == :fixed { return found }
@@ -187,21 +192,21 @@ pub fn has_numbering(puzzle: Puzzle, modulus: Int) -> Bool {
   var rows = List<List<Int>>()
   for index, piece in puzzle.pieces {
     uses_up =
-      List.filled_by(puzzle.pieces.size, at => Int(at == index and piece.copies is not none))
+      List.filled_by(puzzle.pieces.size, at => Int(at == index and piece.supply is not :unlimited))
     for way in ways_to_lie(puzzle, piece) { rows.push(squares.map(s => Int(way.has(s))) + uses_up) }
   }
 
-  board = List.filled(squares.size, 1) + puzzle.pieces.map(piece => Int(piece.copies else 0))
+  board = List.filled(squares.size, 1) + puzzle.pieces.map(piece => required(piece))
   not is_combination(board, rows, modulus)
 }
 
 // Tries every way of covering the first bare square.
 fn can_finish(puzzle: Puzzle, ways: [List<List<Square>>], bare: [Square], used: [Int]) -> Bool {
-  first = bare.first() else return puzzle.pieces.map(piece => piece.copies else 0) == used
+  first = bare.first() else return puzzle.pieces.map(piece => required(piece)) == used
 
   for index, piece in puzzle.pieces {
     var now_used = copy used
-    if piece.copies is not none { now_used[index] += 1 }
+    if piece.supply is not :unlimited { now_used[index] += 1 }
     for way in ways[index] {
       if not way.has(first) or not way.all(square => bare.has(square)) { continue }
       if can_finish(puzzle, ways, bare.filter(square => not way.has(square)), now_used) {
@@ -232,7 +237,7 @@ pub fn lead(puzzle: Puzzle, ways: [List<List<Int>>], weights: [Int]) -> Int? {
   var ahead = weights.sum()
   for index, piece in puzzle.pieces {
     sums = ways[index].map(way => way.sum(position => weights[position]))
-    if piece.copies is some(copies) {
+    if piece.supply is :exactly(copies) {
       ahead -= copies * (sums.max() else panic("the piece fits"))
     } else if sums.any(sum => sum > 0) {
       return none

@@ -34,7 +34,7 @@ pub spec fn sum_over(numbering: Numbering, squares: [Square]) -> Int {
 // What the copies of the first `pieces` pieces add up to, leaving out those with no count.
 pub spec fn counted_shares(puzzle: Puzzle, numbering: Numbering, pieces: Int) -> Int {
   if pieces <= 0 { return 0 }
-  copies = puzzle.pieces.get(pieces - 1)?.copies else 0
+  copies = if puzzle.pieces.get(pieces - 1)?.supply is some(:exactly(count)) { count } else { 0 }
   counted_shares(puzzle, numbering, pieces - 1) + copies * share(numbering, pieces - 1)
 }
 
@@ -58,7 +58,7 @@ pub spec fn is_proof(puzzle: Puzzle, numbering: Numbering) -> Bool {
   numbering.shares.size == puzzle.pieces.size
     and (every square in puzzle.board { numbering.weights.has(square) })
     and (every index, piece in puzzle.pieces {
-      if piece.copies is none { share(numbering, index) == 0 }
+      if piece.supply is :unlimited { share(numbering, index) == 0 }
     })
     and (every placement: Placement {
       if is_legal(puzzle, placement) { covers_its_share(puzzle, numbering, placement) }
@@ -111,7 +111,7 @@ pub fn Numbering.pieces_total(self, puzzle: Puzzle) -> Integer {
 
   var total = Integer.from_int(0)
   for index, piece in puzzle.pieces {
-    if piece.copies is some(copies) { total = total.add(@shares[index].mul_int(copies)) }
+    if piece.supply is :exactly(copies) { total = total.add(@shares[index].mul_int(copies)) }
   }
 
   total
@@ -156,7 +156,7 @@ pub fn Numbering.check(self, puzzle: Puzzle) -> Bool {
   if @shares.size != puzzle.pieces.size { return false }
   if not puzzle.board.all(square => @weights.has(square)) { return false }
   for index, piece in puzzle.pieces {
-    if piece.copies is none and not @shares[index].is_zero() { return false }
+    if piece.supply is :unlimited and not @shares[index].is_zero() { return false }
   }
 
   legal = placements.all_legal(puzzle)

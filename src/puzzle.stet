@@ -13,11 +13,14 @@ pub table Moves   | description: Str {
 pub type Shape = List<Square> where it.size > 0
 pub type Copies = Int where it >= 1
 
+// How many copies of a piece a tiling may use.
+pub type Supply = unlimited | exactly(Copies)
+
 pub data Piece {
   name: Text,
   shape: Shape,
   moves: Moves = :turns_and_flips,
-  copies: Copies? = none,  // A tiling uses exactly this many, or any number if it's none.
+  supply: Supply = :unlimited,
 }
 
 pub data Puzzle { board: Set<Square>, pieces: List<Piece> }

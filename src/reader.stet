@@ -1,5 +1,5 @@
 // Reads a puzzle from its text, which is a series of headings with a drawing under each.
-import ./puzzle { Copies, Moves, Piece, Puzzle, Square }
+import ./puzzle { Copies, Moves, Piece, Puzzle, Square, Supply }
 
 pub table Problem | message: Str {
   unknown_line    | "expected 'board', 'piece NAME', or a row of '#', '.' and spaces"
@@ -109,23 +109,28 @@ fn read_piece(name: Str, options: [Str], section: Section) -> Piece {
     and digits.bytes.all(byte => byte.is_digit())
   if is_count or name is "no-flips" | "fixed" { fail Problem.missing_name }
 
-  var moves: Moves? = none, copies: Copies? = none
+  var moves: Moves? = none, supply: Supply? = none
   for option in options {
     if option is "no-flips" | "fixed" {
       if moves is not none { fail Problem.repeated_option }
       moves = if option == "fixed" { :fixed } else { :turns }
     } else {
       count = read_count(option)
-      if copies is not none { fail Problem.repeated_option }
-      copies = count
+      if supply is not none { fail Problem.repeated_option }
+      supply = count
     }
   }
 
-  Piece { name, shape: drawn_squares(section), moves: moves else :turns_and_flips, copies }
+  Piece {
+    name,
+    shape: drawn_squares(section),
+    moves: moves else :turns_and_flips,
+    supply: supply else :unlimited,
+  }
 }
 
-fn read_count(option: Str) -> Copies {
+fn read_count(option: Str) -> Supply {
   digits = option.strip_prefix("x") else fail Problem.unknown_option
   number = digits.parse_digits(10) else fail Problem.bad_count
-  Copies.of(number) else fail Problem.bad_count
+  :exactly(Copies.of(number) else fail Problem.bad_count)
 }

@@ -21,7 +21,7 @@ test "reads a board and its pieces" {
   puzzle = read(sample)
   expect puzzle.board.keys() == [(0, 1), (0, 2), (2, 0), (2, 2)]
   expect puzzle.pieces == [
-    Piece { name: "L", shape: [(0, 0), (1, 0), (1, 1)], moves: :turns, copies: 2 },
+    Piece { name: "L", shape: [(0, 0), (1, 0), (1, 1)], moves: :turns, supply: :exactly(2) },
     Piece { name: "dot", shape: [(0, 0)], moves: :fixed },
   ]
 }
@@ -96,7 +96,7 @@ type Style = plain | spaces | commented | interrupted
 
 // A drawing, and how it's written down.
 data Sketch { cells: Cells, margin: Margin, style: Style, has_blank_after: Bool }
-data PieceSketch { sketch: Sketch, moves: Moves, copies: Copies?, has_count_first: Bool }
+data PieceSketch { sketch: Sketch, moves: Moves, supply: Supply, has_count_first: Bool }
 
 fn Sketch.text(self, heading: Str) -> Text {
   ending = match @style {
@@ -129,7 +129,7 @@ fn Sketch.squares(self) -> List<Square> {
 }
 
 fn PieceSketch.text(self, name: Str) -> Text {
-  count = if @copies is some(copies) { " x{copies}" } else { "" }
+  count = if @supply is :exactly(copies) { " x{copies}" } else { "" }
   moves = match @moves {
     :turns_and_flips => ""
     :turns => " no-flips"
@@ -154,7 +154,7 @@ test "a whole puzzle reads back as it was drawn, however it's laid out" (
     name: names[at],
     shape: pieces[at].sketch.squares(),
     moves: pieces[at].moves,
-    copies: pieces[at].copies,
+    supply: pieces[at].supply,
   })
 }
 

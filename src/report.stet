@@ -45,7 +45,7 @@ fn explain_proof(puzzle: Puzzle, numbering: Numbering) -> Text {
 }
 
 fn rules(piece: Piece) -> Text {
-  supply = if piece.copies is some(copies) { "exactly {copies}" } else { "any number" }
+  supply = if piece.supply is :exactly(copies) { "exactly {copies}" } else { "any number" }
   "{supply}, {piece.moves.description}"
 }
 
@@ -68,7 +68,7 @@ fn pieces_total(puzzle: Puzzle, numbering: Numbering) -> Text {
   var terms = List<Text>()
   for index, piece in puzzle.pieces {
     share = numbering.shares[index]
-    if piece.copies is some(copies) and not share.is_zero() { terms.push("{copies} × {share}") }
+    if piece.supply is :exactly(copies) and not share.is_zero() { terms.push("{copies} × {share}") }
   }
 
   total = with_remainder(numbering, numbering.pieces_total(puzzle))

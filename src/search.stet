@@ -59,7 +59,7 @@ pub fn find_tiling(puzzle: Puzzle, placements: [Placement], max_steps: Int) -> O
 pub fn area_beyond_counts(puzzle: Puzzle) -> Size? {
   var spare: Size = puzzle.board.size
   for piece in puzzle.pieces {
-    if piece.copies is some(copies) {
+    if piece.supply is :exactly(copies) {
       spare = try Size.of(spare - try piece.shape.size.checked_mul(copies))
     }
   }
@@ -103,7 +103,7 @@ fn Options.new(puzzle: Puzzle, placements: [Placement]) -> Options {
   for edit list in options.by_square {
     list.sort_by(option => {
       piece = puzzle.pieces[placements[option].piece]
-      (piece.copies is none, -piece.shape.size)
+      (piece.supply is :unlimited, -piece.shape.size)
     })
   }
 
@@ -119,7 +119,11 @@ fn State.new(puzzle: Puzzle, options: Options, spare_area: Int) -> State {
     is_open: List.filled(options.all.size, true),
     open_at_square: options.by_square.map(list => Int(list.size)),
     open_for_piece: options.by_piece.map(list => Int(list.size)),
-    copies_left: puzzle.pieces.map(piece => piece.copies.map(copies => Int(copies))),
+    copies_left: puzzle.pieces.map(piece => if piece.supply is :exactly(copies) {
+      Int(copies)
+    } else {
+      none
+    }),
     spare_area,
     tightest_by_block: List.filled(blocks, Tightest {}),
     is_stale: List.filled(blocks, true),

@@ -63,10 +63,11 @@ test "a counted piece that fits nowhere ends the search before it starts" {
 fn check_state(puzzle: Puzzle, options: Options, edit state: State, laid: [Size]) {
   tiles = laid.map(option => options.all[option])
   covered = tiles.flat_map(tile => tile.squares)
-  left = List.filled_by(
-    puzzle.pieces.size,
-    index => puzzle.pieces[index].copies.map(n => n - tiles.count(tile => tile.piece == index)),
-  )
+  left = List.filled_by(puzzle.pieces.size, index => match puzzle.pieces[index].supply {
+    :unlimited => none
+    :exactly(copies) => some(copies - tiles.count(tile => tile.piece == index))
+  })
+
   is_open = options.all.map(
     option => left[option.piece] != 0 and not option.squares.any(square => covered.has(square))
   )

@@ -11,7 +11,7 @@ pub spec fn is_tiling(puzzle: Puzzle, tiles: [Placement]) -> Bool {
   (every tile in tiles { is_legal(puzzle, tile) })
     and (every square in puzzle.board { all_covered(puzzle, tiles).count_of(square) == 1 })
     and (every index, piece in puzzle.pieces {
-      if piece.copies is some(copies) { tiles.count(tile => tile.piece == index) == copies }
+      if piece.supply is :exactly(copies) { tiles.count(tile => tile.piece == index) == copies }
     })
 }
 
@@ -40,11 +40,11 @@ fn covers_once(puzzle: Puzzle, tiles: [Placement]) -> Bool {
 
 fn counts_match(puzzle: Puzzle, tiles: [Placement]) -> Bool {
   claim result == every index, piece in puzzle.pieces {
-    if piece.copies is some(copies) { tiles.count(tile => tile.piece == index) == copies }
+    if piece.supply is :exactly(copies) { tiles.count(tile => tile.piece == index) == copies }
   }
 
   for index, piece in puzzle.pieces {
-    if piece.copies is some(copies) and tiles.count(tile => tile.piece == index) != copies {
+    if piece.supply is :exactly(copies) and tiles.count(tile => tile.piece == index) != copies {
       return false
     }
   }

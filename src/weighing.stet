@@ -21,7 +21,7 @@ pub fn find_numbering(puzzle: Puzzle, placements: [Placement]) -> Numbering? {
 fn by_area(puzzle: Puzzle) -> Numbering? {
   var common = 0
   for piece in puzzle.pieces {
-    if piece.copies is none { common = common.gcd(piece.shape.size) }
+    if piece.supply is :unlimited { common = common.gcd(piece.shape.size) }
   }
 
   if common == 1 { return none }
@@ -59,7 +59,7 @@ pub data Counted { piece: Size, copies: Int }
 pub fn counted_pieces(puzzle: Puzzle) -> List<Counted> {
   var counted = List<Counted>()
   for piece, details in puzzle.pieces {
-    if details.copies is some(copies) { counted.push(Counted { piece, copies }) }
+    if details.supply is :exactly(copies) { counted.push(Counted { piece, copies }) }
   }
 
   counted

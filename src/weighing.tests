@@ -145,7 +145,7 @@ fn compare_with_model(puzzle: Puzzle) {
 
   expect numbering.check(puzzle)
   expect model.has_numbering(puzzle, numbering.modulus() else model.huge_prime)
-  if by_area(puzzle) is none and puzzle.pieces.all(piece => piece.copies is none) {
+  if by_area(puzzle) is none and puzzle.pieces.all(piece => piece.supply is :unlimited) {
     smaller = model.moduli.filter(modulus => modulus < (numbering.modulus() else 0))
     expect not smaller.any(modulus => model.has_numbering(puzzle, modulus))
   }
@@ -169,8 +169,8 @@ fn has_any_numbering(puzzle: Puzzle) -> Bool {
 
 // Says whether no copies of the pieces have the board's area, even if some may be taken away.
 fn has_wrong_area(puzzle: Puzzle) -> Bool {
-  rest = puzzle.board.size - puzzle.pieces.sum(piece => piece.shape.size * (piece.copies else 0))
-  sizes = puzzle.pieces.filter(piece => piece.copies is none).map(piece => piece.shape.size)
+  rest = puzzle.board.size - puzzle.pieces.sum(piece => piece.shape.size * model.required(piece))
+  sizes = puzzle.pieces.filter(piece => piece.supply is :unlimited).map(piece => piece.shape.size)
   if sizes.is_empty() { return rest != 0 }
   model.moduli.any(modulus => sizes.all(size => size % modulus == 0) and rest % modulus != 0)
 }
@@ -182,7 +182,7 @@ test "counting squares comes first, then pieces that cover zero, and then the co
   numbering = find(puzzle) else return
   uncounted = Puzzle {
     ..puzzle,
-    pieces: puzzle.pieces.map(piece => Piece { ..piece, copies: none }),
+    pieces: puzzle.pieces.map(piece => Piece { ..piece, supply: :unlimited }),
   }
 
   if has_wrong_area(puzzle) {
