@@ -36,6 +36,15 @@ pub fn solve(puzzle: Puzzle, max_steps: Int) -> Answer {
 
   claim if result is :tiled(tiles) { is_tiling(puzzle, tiles) }
 
+  // A tiling never uses more copies of a piece than there are, whichever kind of count it has.
+  claim if result is :tiled(tiles) {
+    every index, piece in puzzle.pieces {
+      if piece.supply is :exactly(copies) | :up_to(copies) {
+        tiles.count(tile => tile.piece == index) <= copies
+      }
+    }
+  }
+
   // On a board of up to 150 squares, no "at most" numbering is missed.
   claim if puzzle.board.size <= 150 and result is not :impossible(_) {
     has_no_at_most_proof(puzzle)

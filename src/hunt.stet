@@ -74,7 +74,7 @@ fn on_large_board(puzzle: Puzzle, placements: [Placement], take budget: Budget) 
 fn by_area(puzzle: Puzzle) -> Numbering? {
   if search.area_beyond_counts(puzzle) is not none { return none }
   limits =
-    puzzle.pieces.map(piece => if piece.supply is :unlimited { 0 } else { -piece.shape.size })
+    puzzle.pieces.map(piece => if piece.supply is not :exactly(_) { 0 } else { -piece.shape.size })
   Numbering {
     weights: Map.of(puzzle.board.keys(), square => (square, Integer.from_int(-1))),
     shares: limits.map(limit => Integer.from_int(limit)),
@@ -129,10 +129,14 @@ fn with_limits(puzzle: Puzzle, placements: [Placement], weights: [Integer]) -> N
     numbering.weights[puzzle.board.key_at(at)] = weight
   }
 
-  var limits: List<Integer?> =
-    puzzle.pieces.map(piece => if piece.supply is :unlimited { Integer.from_int(0) } else { none })
+  var limits: List<Integer?> = puzzle.pieces.map(piece => if piece.supply is not :exactly(_) {
+    Integer.from_int(0)
+  } else {
+    none
+  })
+
   for placement in placements {
-    if puzzle.pieces[placement.piece].supply is :unlimited { continue }
+    if puzzle.pieces[placement.piece].supply is not :exactly(_) { continue }
     covered = numbering.sum(placement.squares(puzzle))
     if limits[placement.piece] is some(limit) and limit.compare(covered) >= 0 { continue }
     limits[placement.piece] = covered

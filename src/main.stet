@@ -13,8 +13,8 @@ import ./report
 // Explains why a board can't be covered by the given pieces.
 //
 // FILE has a line 'board' and a line 'piece NAME' for each piece, each followed by a drawing with
-// '#' for a square and '.' for a gap. After a name, 'x3' asks for exactly three copies, 'no-flips'
-// forbids flipping the piece, and 'fixed' forbids turning it too.
+// '#' for a square and '.' for a gap. After a name, 'x3' asks for exactly three copies, 'x<=3'
+// allows up to three, 'no-flips' forbids flipping the piece, and 'fixed' forbids turning it too.
 data Options {
   file: cli.FileOrDash?,     // the puzzle, which is otherwise read from standard input
   placements: Bool,          // also list every placement, with its sum if there's a proof

@@ -260,6 +260,71 @@ test "a tiling, with pieces that share an initial" with scenarios {
   })
 }
 
+test "a tiling may use all of an 'up to' piece" with scenarios {
+  input = "board\n#####\n##...\n\npiece O\n##\n##\n\npiece bar fixed x<=1\n###\n"
+  with_tool(() => {
+    expect run_command("", input: input) == CommandResult {
+      stdout: """
+        Possible. Here is a tiling:
+
+          ┌───────┬───────────┐
+          │ O   O │ b   b   b │
+          │       ├───────────┘
+          │ O   O │
+          └───────┘
+
+          O: 1 copy
+          bar: 1 copy, marked b
+
+        """,
+    }
+  })
+}
+
+test "a tiling may use none of an 'up to' piece" with scenarios {
+  input = "board\n######\n######\n\npiece bar\n###\n\npiece L x<=1 no-flips\n##\n#.\n"
+  with_tool(() => {
+    expect run_command("", input: input) == CommandResult {
+      stdout: """
+        Possible. Here is a tiling:
+
+          ┌───────────┬───────────┐
+          │ b   b   b │ b   b   b │
+          ├───────────┼───────────┤
+          │ b   b   b │ b   b   b │
+          └───────────┴───────────┘
+
+          bar: 4 copies, marked b
+          L: 0 copies
+
+        """,
+    }
+  })
+}
+
+test "an 'up to' piece covers zero in an exact proof" with scenarios {
+  input = "board\n.###\n####\n####\n###.\n\npiece domino x<=7\n##\n"
+  with_tool(() => {
+    expect run_command("", input: input) == CommandResult {
+      stdout: """
+        Impossible. Number the squares like this:
+
+              1 -1  1
+           1 -1  1 -1
+          -1  1 -1  1
+           1 -1  1
+
+        Wherever a piece lies, add up the numbers under it:
+          domino (up to 7, may be turned and flipped) covers 0 in all 20 placements.
+
+        So the pieces of any tiling would total 0.
+        But the board totals 2.
+
+        """,
+    }
+  })
+}
+
 fn unknown(search: Str) -> CommandResult {
   CommandResult {
     exit_code: 1,
@@ -283,6 +348,25 @@ test "an unknown answer says how the search ended, and exits with 1" with scenar
     expect run_command("", input: rectangle(3, 5) + "piece U\n#.#\n###") == unknown(
       "The search ran out of things to try, but that's no reason that readers can check."
     )
+  })
+}
+
+test "an 'up to' count may leave the answer unknown" with scenarios {
+  with_tool(() => {
+    expect run_command("", input: rectangle(3, 5) + "\npiece U x<=3\n#.#\n###\n") == unknown(
+      "The search ran out of things to try, but that's no reason that readers can check."
+    )
+  })
+}
+
+test "a mistake in an 'up to' count gives its line" with scenarios {
+  with_tool(() => {
+    expect run_command("", input: "board\n####\n\npiece domino x2 x<=3\n##\n")
+      == refused("line 4: a piece takes at most one count, and one of 'no-flips' and 'fixed'")
+    expect run_command("", input: "board\n####\n\npiece domino\n##\n\npiece dot x<=0\n#\n")
+      == refused(
+        "line 7: an 'up to' count is 'x<=' and a whole number from 1 to 2^63 - 1, as in 'x<=2'"
+      )
   })
 }
 

@@ -5,7 +5,8 @@ import ./reader
 
 pub type FewCopies = Int where 1 <= it <= 3
 pub type Drawing = Int where 1 <= it < 64  // The bits are two rows of three squares.
-pub data SmallPiece { drawing: Drawing, moves: Moves, copies: FewCopies? }
+pub type SmallSupply = unlimited | exactly(FewCopies) | up_to(FewCopies)
+pub data SmallPiece { drawing: Drawing, moves: Moves, supply: SmallSupply }
 
 // A board of up to three rows of four squares, and one or two pieces.
 pub data SmallPuzzle { holes: [Hole?; 5], first: SmallPiece, second: SmallPiece? }
@@ -13,7 +14,12 @@ pub type Hole = Int where 0 <= it < 12
 
 fn SmallPiece.text(self, name: Str) -> Text {
   var text = "piece {name}"
-  if @copies is some(count) { text.add(" x{count}") }
+  text.add(match @supply {
+    :unlimited => ""
+    :exactly(count) => " x{count}"
+    :up_to(count) => " x<={count}"
+  })
+
   text.add(match @moves {
     :turns_and_flips => ""
     :turns => " no-flips"
@@ -44,7 +50,15 @@ pub fn SmallPuzzle.puzzle(self) -> Puzzle { reader.read(@text()) }
 
 // A board that's cut into up to six pieces, so it can always be tiled. Each cell says whose it is.
 pub data CutPuzzle { cells: [[Owner?; 4]; 4], pieces: [CutPiece; 6], shares_initials: Bool }
-pub data CutPiece { moves: Moves, is_counted: Bool }
+pub data CutPiece { moves: Moves, count: CutCount }
+
+pub table CutCount | option: Str {
+  unlimited        | ""
+  one              | "x1"
+  up_to_one        | "x<=1"
+  up_to_two        | "x<=2"
+}
+
 pub type Owner = Int where 0 <= it < 6
 
 fn draw(is_square: fn(Int, Int) -> Bool) -> Text {
@@ -66,7 +80,7 @@ pub fn CutPuzzle.puzzle(self) -> Puzzle? {
   for owner, piece in @pieces {
     if not @cells.any(row => row.any(cell => cell == owner)) { continue }
     name = if @shares_initials { "p{owner}" } else { "{"abcdef"[owner..owner + 1]}{owner}" }
-    text.add("piece {name} {if piece.is_counted { "x1" } else { "" }} ")
+    text.add("piece {name} {piece.count.option} ")
 
     // A piece is drawn in a pose that takes all of its moves to undo.
     text.add(match piece.moves {
@@ -88,6 +102,11 @@ pub fn rectangle(rows: Size, columns: Size) -> Text {
 // Returns the copies that every tiling has to use.
 pub fn required(piece: Piece) -> Int {
   if piece.supply is :exactly(copies) { copies } else { 0 }
+}
+
+pub fn may_use(piece: Piece, used: Int) -> Bool {
+  if piece.supply is :exactly(copies) | :up_to(copies) and used > copies { return false }
+  used >= required(piece)
 }
 
 fn pictures(piece: Piece) -> List<List<Square>> {
@@ -186,13 +205,12 @@ pub fn is_combination(take target: List<Int>, take rows: List<List<Int>>, modulu
   true
 }
 
-// A numbering exists unless the board is a combination of placements.
+// A numbering exists unless the board is a combination of placements, in the exact counts.
 pub fn has_numbering(puzzle: Puzzle, modulus: Int) -> Bool {
   squares = puzzle.board.keys()
   var rows = List<List<Int>>()
   for index, piece in puzzle.pieces {
-    uses_up =
-      List.filled_by(puzzle.pieces.size, at => Int(at == index and piece.supply is not :unlimited))
+    uses_up = List.filled_by(puzzle.pieces.size, at => Int(at == index and required(piece) > 0))
     for way in ways_to_lie(puzzle, piece) { rows.push(squares.map(s => Int(way.has(s))) + uses_up) }
   }
 
@@ -202,11 +220,14 @@ pub fn has_numbering(puzzle: Puzzle, modulus: Int) -> Bool {
 
 // Tries every way of covering the first bare square.
 fn can_finish(puzzle: Puzzle, ways: [List<List<Square>>], bare: [Square], used: [Int]) -> Bool {
-  first = bare.first() else return puzzle.pieces.map(piece => required(piece)) == used
+  first = bare.first()
+    else return List
+      .filled_by(used.size, at => may_use(puzzle.pieces[at], used[at]))
+      .all(is_fine => is_fine)
 
   for index, piece in puzzle.pieces {
     var now_used = copy used
-    if piece.supply is not :unlimited { now_used[index] += 1 }
+    now_used[index] += 1
     for way in ways[index] {
       if not way.has(first) or not way.all(square => bare.has(square)) { continue }
       if can_finish(puzzle, ways, bare.filter(square => not way.has(square)), now_used) {

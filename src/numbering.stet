@@ -13,8 +13,8 @@ pub type Kind = exact | modulo(Modulus) | at_most
 
 pub data Numbering {
   weights: Map<Square, Integer>,
-  // What each piece covers, or covers at most, wherever it lies. Only a piece with a count may have
-  // a share other than zero.
+  // What each piece covers, or covers at most, wherever it lies. Only a piece with an exact count
+  // may have a share other than zero.
   shares: List<Integer>,
   kind: Kind,
 }
@@ -58,7 +58,7 @@ pub spec fn is_proof(puzzle: Puzzle, numbering: Numbering) -> Bool {
   numbering.shares.size == puzzle.pieces.size
     and (every square in puzzle.board { numbering.weights.has(square) })
     and (every index, piece in puzzle.pieces {
-      if piece.supply is :unlimited { share(numbering, index) == 0 }
+      if piece.supply is not :exactly(_) { share(numbering, index) == 0 }
     })
     and (every placement: Placement {
       if is_legal(puzzle, placement) { covers_its_share(puzzle, numbering, placement) }
@@ -156,7 +156,7 @@ pub fn Numbering.check(self, puzzle: Puzzle) -> Bool {
   if @shares.size != puzzle.pieces.size { return false }
   if not puzzle.board.all(square => @weights.has(square)) { return false }
   for index, piece in puzzle.pieces {
-    if piece.supply is :unlimited and not @shares[index].is_zero() { return false }
+    if piece.supply is not :exactly(_) and not @shares[index].is_zero() { return false }
   }
 
   legal = placements.all_legal(puzzle)

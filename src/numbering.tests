@@ -68,3 +68,10 @@ test "the board has to total more than the limits, and not the same or less" {
 test "a piece with no count has a limit of zero" {
   expect not proves(rectangle(1, 2) + "piece dot\n#", [1, 1], [1], :at_most)
 }
+
+test "an 'up to' piece has to cover zero, in whole numbers or with a modulus" {
+  // Each would be a proof for exactly three dominoes, but two tile the board.
+  text = rectangle(1, 4) + "piece domino x<=3\n##"
+  expect not proves(text, [1, 1, 1, 1], [2], each(Kind.exact, :modulo(3)))
+  expect proves(tee + "piece domino x<=3\n##", [1, -1, 1, 1], [0])
+}

@@ -14,7 +14,15 @@ pub type Shape = List<Square> where it.size > 0
 pub type Copies = Int where it >= 1
 
 // How many copies of a piece a tiling may use.
-pub type Supply = unlimited | exactly(Copies)
+pub type Supply = unlimited | exactly(Copies) | up_to(Copies)
+
+// Returns the most copies that a tiling may use, or none if there's no count.
+pub fn Supply.count(self) -> Copies? {
+  match self {
+    :unlimited => none
+    :exactly(copies) | :up_to(copies) => copies
+  }
+}
 
 pub data Piece {
   name: Text,

@@ -11,6 +11,7 @@ pub table Problem | message: Str {
   missing_name    | "a piece's name has to come before its options"
   repeated_name   | "there's already a piece with this name"
   bad_count       | "a count is 'x' and a whole number from 1 to 2^63 - 1, as in 'x2'"
+  bad_up_to       | "an 'up to' count is 'x<=' and a whole number from 1 to 2^63 - 1, as in 'x<=2'"
   unknown_option  | "after a piece's name, expected a count such as 'x2', 'no-flips' or 'fixed'"
   repeated_option | "a piece takes at most one count, and one of 'no-flips' and 'fixed'"
 }
@@ -99,15 +100,14 @@ fn drawn_squares(section: Section) -> List<Square> {
 }
 
 fn read_piece(name: Str, options: [Str], section: Section) -> Piece {
-  if not name.bytes.all(byte => byte.is_letter() or byte.is_digit() or byte is '-' | '_') {
-    fail Problem.bad_name
-  }
-
   // Taking 'piece x2' as a name would quietly answer a different puzzle.
-  is_count = name.strip_prefix("x") is some(digits)
+  is_count = (name.strip_prefix("x<=") else name.strip_prefix("x")) is some(digits)
     and not digits.is_empty()
     and digits.bytes.all(byte => byte.is_digit())
   if is_count or name is "no-flips" | "fixed" { fail Problem.missing_name }
+  if not name.bytes.all(byte => byte.is_letter() or byte.is_digit() or byte is '-' | '_') {
+    fail Problem.bad_name
+  }
 
   var moves: Moves? = none, supply: Supply? = none
   for option in options {
@@ -130,7 +130,15 @@ fn read_piece(name: Str, options: [Str], section: Section) -> Piece {
 }
 
 fn read_count(option: Str) -> Supply {
-  digits = option.strip_prefix("x") else fail Problem.unknown_option
-  number = digits.parse_digits(10) else fail Problem.bad_count
-  :exactly(Copies.of(number) else fail Problem.bad_count)
+  if option.starts_with("x<") {
+    return :up_to(copies_after("x<=", option) else fail Problem.bad_up_to)
+  }
+
+  if not option.starts_with("x") { fail Problem.unknown_option }
+  :exactly(copies_after("x", option) else fail Problem.bad_count)
+}
+
+fn copies_after(prefix: Str, option: Str) -> Copies? {
+  digits = try option.strip_prefix(prefix)
+  Copies.of(try digits.parse_digits(10))
 }

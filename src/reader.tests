@@ -129,7 +129,12 @@ fn Sketch.squares(self) -> List<Square> {
 }
 
 fn PieceSketch.text(self, name: Str) -> Text {
-  count = if @supply is :exactly(copies) { " x{copies}" } else { "" }
+  count = match @supply {
+    :unlimited => ""
+    :exactly(copies) => " x{copies}"
+    :up_to(copies) => " x<={copies}"
+  }
+
   moves = match @moves {
     :turns_and_flips => ""
     :turns => " no-flips"
@@ -197,13 +202,27 @@ expect read("board\n\n#") fails :at_line(3, :row_alone)
 expect read("piece a\n#") fails :no_board
 
 test "an option isn't taken for a name" {
-  expect read("piece {each("x2", "fixed", "no-flips")}\n#") fails :at_line(1, :missing_name)
+  expect read("piece {each("x2", "x<=2", "fixed", "no-flips")}\n#") fails :at_line(1, :missing_name)
   expect read("board\n#\npiece x\n#").pieces[0].name == "x"
 }
 
 test "a count has to be a positive Int" {
   count = each("x", "x0", "x-1", "x1.5", "x9223372036854775808", "x99999999999999999999")
   expect read("piece a {count}\n#") fails :at_line(1, :bad_count)
+}
+
+test "an 'up to' count has the same range, and no spaces" {
+  expect read("board\n#\npiece a x<=9223372036854775807\n#").pieces[0].supply
+    == :up_to(Int.max_value())
+  count =
+    each("x<=0", "x<=", "x<3", "x<", "x<= 3", "x<=-1", "x<=+1", "x<==1", "x<=9223372036854775808")
+  expect read("piece a {count}\n#") fails :at_line(1, :bad_up_to)
+  expect read("piece a {each("x <=3", "x=<3", "x>=3")}\n#") fails :at_line(1, :bad_count)
+}
+
+test "a piece takes one count, of either kind" {
+  counts = each("x2 x<=3", "x<=3 x2", "x<=3 fixed x<=3")
+  expect read("piece a {counts}\n#") fails :at_line(1, :repeated_option)
 }
 
 test "damaged input is read or refused, with no panic or hang" (position: u16, new_byte: u8?) {

@@ -45,7 +45,12 @@ fn explain_proof(puzzle: Puzzle, numbering: Numbering) -> Text {
 }
 
 fn rules(piece: Piece) -> Text {
-  supply = if piece.supply is :exactly(copies) { "exactly {copies}" } else { "any number" }
+  supply = match piece.supply {
+    :unlimited => "any number"
+    :exactly(copies) => "exactly {copies}"
+    :up_to(copies) => "up to {copies}"
+  }
+
   "{supply}, {piece.moves.description}"
 }
 

@@ -45,7 +45,12 @@ fn Proof.written(self, total: Int) -> Text {
 }
 
 fn heading_of(piece: Piece) -> Text {
-  supply = if piece.supply is :exactly(copies) { "exactly {copies}" } else { "any number" }
+  supply = match piece.supply {
+    :unlimited => "any number"
+    :exactly(copies) => "exactly {copies}"
+    :up_to(copies) => "up to {copies}"
+  }
+
   moves = match piece.moves {
     :turns_and_flips => "may be turned and flipped"
     :turns => "may be turned but not flipped"
@@ -64,7 +69,7 @@ fn check_printed_proof(puzzle: Puzzle, text: Str) {
   var pieces_total = 0, terms = List<Text>()
   for index, piece in puzzle.pieces {
     share = printed.shares[index]
-    if piece.supply is :unlimited { expect share == 0 }
+    if piece.supply is not :exactly(_) { expect share == 0 }
     if piece.supply is :exactly(copies) and share != 0 {
       pieces_total += copies * share
       terms.push("{copies} × {share}")
@@ -74,7 +79,7 @@ fn check_printed_proof(puzzle: Puzzle, text: Str) {
     sums = ways.map(way => printed.under(way).sum())
     if printed.is_at_most {
       expect sums.all(sum => sum <= share)
-      if piece.supply is not :unlimited { expect sums.has(share) }
+      if piece.supply is :exactly(_) { expect sums.has(share) }
     } else {
       expect sums.all(sum => are_equal(sum, share, printed.modulus))
     }
@@ -165,7 +170,7 @@ fn check_printed_tiling(puzzle: Puzzle, text: Str) {
       regions.filter(tile => tile.all(square => picture.label(square).cut('/').0 == marks[index]))
     ways = model.ways_to_lie(puzzle, piece)
     expect tiles.all(tile => ways.has(tile))
-    if piece.supply is :exactly(copies) { expect tiles.size == copies }
+    expect model.may_use(piece, tiles.size)
     expect number_after(text, "  {piece.name}: ") == tiles.size
     accounted_for += tiles.size
   }

@@ -1,7 +1,7 @@
 // A bounded search for a tiling. It always covers the square with the fewest options next, and
 // backs up at a dead end.
 import ./placements { Placement }
-import ./puzzle { Puzzle }
+import ./puzzle { Puzzle, Supply }
 
 pub type Outcome = found(List<Placement>) | exhausted | out_of_steps
 
@@ -19,7 +19,8 @@ type State {
   open_at_square: List<Int>,
   open_for_piece: List<Int>,
   copies_left: List<Int?>,
-  spare_area: Int,  // The bare squares that the remaining copies of counted pieces won't need.
+  is_required: List<Bool>,  // Whether all of each piece's copies have to be laid.
+  spare_area: Int,          // The bare squares that the remaining required copies won't need.
   closed: List<Size> = [],  // The options that were closed, in order, to undo that.
   // A step changes few squares, so each block of 2^block_bits squares remembers its tightest.
   tightest_by_block: List<Tightest>,
@@ -55,7 +56,7 @@ pub fn find_tiling(puzzle: Puzzle, placements: [Placement], max_steps: Int) -> O
   }
 }
 
-// Returns none if the counted pieces alone are larger than the board.
+// Returns none if the exactly counted pieces alone are larger than the board.
 pub fn area_beyond_counts(puzzle: Puzzle) -> Size? {
   var spare: Size = puzzle.board.size
   for piece in puzzle.pieces {
@@ -99,15 +100,23 @@ fn Options.new(puzzle: Puzzle, placements: [Placement]) -> Options {
     options.all.push(Option { piece: placement.piece, squares })
   }
 
-  // Counted pieces are tried first, since they have to go somewhere, and then larger ones.
+  // Among pieces with the same kind of supply, larger ones are tried first.
   for edit list in options.by_square {
     list.sort_by(option => {
       piece = puzzle.pieces[placements[option].piece]
-      (piece.supply is :unlimited, -piece.shape.size)
+      (turn_for(piece.supply), -piece.shape.size)
     })
   }
 
   options
+}
+
+// Exactly counted pieces are tried first, since they have to go somewhere. "Up to" pieces are kept
+// for the squares that nothing else will cover.
+table turn_for(supply: Supply) -> Int {
+  :exactly(_) => 0
+  :unlimited  => 1
+  :up_to(_)   => 2
 }
 
 fn State.new(puzzle: Puzzle, options: Options, spare_area: Int) -> State {
@@ -119,11 +128,8 @@ fn State.new(puzzle: Puzzle, options: Options, spare_area: Int) -> State {
     is_open: List.filled(options.all.size, true),
     open_at_square: options.by_square.map(list => Int(list.size)),
     open_for_piece: options.by_piece.map(list => Int(list.size)),
-    copies_left: puzzle.pieces.map(piece => if piece.supply is :exactly(copies) {
-      Int(copies)
-    } else {
-      none
-    }),
+    copies_left: puzzle.pieces.map(piece => piece.supply.count().map(copies => Int(copies))),
+    is_required: puzzle.pieces.map(piece => piece.supply is :exactly(_)),
     spare_area,
     tightest_by_block: List.filled(blocks, Tightest {}),
     is_stale: List.filled(blocks, true),
@@ -135,7 +141,9 @@ fn State.new(puzzle: Puzzle, options: Options, spare_area: Int) -> State {
 fn State.is_short_of_room(self) -> Bool {
   if @spare_area < 0 { return true }
   for piece, copies in @copies_left {
-    if copies is some(left) and left > @open_for_piece[piece] { return true }
+    if copies is some(left) and left > @open_for_piece[piece] and @is_required[piece] {
+      return true
+    }
   }
 
   false
@@ -173,17 +181,17 @@ fn State.lay(edit self, options: Options, laid: Size) {
   if edit @copies_left[piece] is some(left) {
     left -= 1
     if left == 0 { @close(options, options.by_piece[piece]) }
-  } else {
-    @spare_area -= squares.size
   }
 
+  if not @is_required[piece] { @spare_area -= squares.size }
   @mark_stale(options, closed_before)
 }
 
 fn State.take_up(edit self, options: Options, laid: Size, closed_before: Size) {
   Option { piece, squares } = options.all[laid]
   for square in squares { @is_covered[square] = false }
-  if edit @copies_left[piece] is some(left) { left += 1 } else { @spare_area += squares.size }
+  if edit @copies_left[piece] is some(left) { left += 1 }
+  if not @is_required[piece] { @spare_area += squares.size }
   @mark_stale(options, closed_before)
   while @closed.size > closed_before and @closed.pop() is some(option) {
     @is_open[option] = true

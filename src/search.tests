@@ -27,6 +27,23 @@ test "a filler doesn't crowd out the pieces that have counts" {
     is :exhausted
 }
 
+test "an 'up to' count may be met or not, but is never passed" {
+  text = rectangle(3, 5) + "piece O\n##\n##\npiece dot x<="
+  expect outcome(text + "{each(7, 8, Int.max_value())}\n#") is :found(_)
+  expect outcome(text + "6\n#") is :exhausted
+}
+
+test "an 'up to' piece needn't fit, and leaves the exact counts their room" {
+  pieces = "piece box x<=2\n##\n##\npiece bar x<=9\n###\npiece domino x3\n##"
+  expect outcome(rectangle(1, 6) + pieces) is :found(tiles) and tiles.size == 3
+}
+
+test "an 'up to' piece isn't spent while others will do" {
+  // Once the only bar is laid, the rest of an even board can't be covered.
+  side = each(10, 11)
+  expect outcome(rectangle(side, side) + "piece bar x<=1\n###\npiece domino\n##", 1000) is :found(_)
+}
+
 test "the bound is the number of pieces that may be laid" {
   strip = rectangle(1, 6) + "piece domino\n##"
   expect outcome(strip, max_steps: 3) is :found(_)
@@ -65,7 +82,7 @@ fn check_state(puzzle: Puzzle, options: Options, edit state: State, laid: [Size]
   covered = tiles.flat_map(tile => tile.squares)
   left = List.filled_by(puzzle.pieces.size, index => match puzzle.pieces[index].supply {
     :unlimited => none
-    :exactly(copies) => some(copies - tiles.count(tile => tile.piece == index))
+    :exactly(copies) | :up_to(copies) => some(copies - tiles.count(tile => tile.piece == index))
   })
 
   is_open = options.all.map(
@@ -81,6 +98,7 @@ fn check_state(puzzle: Puzzle, options: Options, edit state: State, laid: [Size]
 
   var needed = 0, lacks_places = false
   for index, piece in puzzle.pieces {
+    if piece.supply is not :exactly(_) { continue }
     needed += (left[index] else 0) * piece.shape.size
     if (left[index] else 0) > for_piece[index] { lacks_places = true }
   }

@@ -1,17 +1,25 @@
 // What counts as a tiling, and the check that each one passes before it's printed.
 import ./placements { Placement, is_legal, squares_under }
-import ./puzzle { Puzzle, Square }
+import ./puzzle { Puzzle, Square, Supply }
 
 // Lists a square once for each piece that lies on it.
 pub spec fn all_covered(puzzle: Puzzle, tiles: [Placement]) -> [Square] {
   tiles.flat_map(tile => squares_under(puzzle, tile))
 }
 
+pub spec fn keeps_to(supply: Supply, used: Int) -> Bool {
+  match supply {
+    :unlimited => true
+    :exactly(copies) => used == copies
+    :up_to(copies) => used <= copies
+  }
+}
+
 pub spec fn is_tiling(puzzle: Puzzle, tiles: [Placement]) -> Bool {
   (every tile in tiles { is_legal(puzzle, tile) })
     and (every square in puzzle.board { all_covered(puzzle, tiles).count_of(square) == 1 })
     and (every index, piece in puzzle.pieces {
-      if piece.supply is :exactly(copies) { tiles.count(tile => tile.piece == index) == copies }
+      keeps_to(piece.supply, tiles.count(tile => tile.piece == index))
     })
 }
 
@@ -40,13 +48,17 @@ fn covers_once(puzzle: Puzzle, tiles: [Placement]) -> Bool {
 
 fn counts_match(puzzle: Puzzle, tiles: [Placement]) -> Bool {
   claim result == every index, piece in puzzle.pieces {
-    if piece.supply is :exactly(copies) { tiles.count(tile => tile.piece == index) == copies }
+    keeps_to(piece.supply, tiles.count(tile => tile.piece == index))
   }
 
   for index, piece in puzzle.pieces {
-    if piece.supply is :exactly(copies) and tiles.count(tile => tile.piece == index) != copies {
-      return false
+    is_kept = match piece.supply {
+      :unlimited => true
+      :exactly(copies) => tiles.count(tile => tile.piece == index) == copies
+      :up_to(copies) => tiles.count(tile => tile.piece == index) <= copies
     }
+
+    if not is_kept { return false }
   }
 
   true

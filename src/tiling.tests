@@ -26,3 +26,9 @@ test "a forbidden turn, a wrong count and an unknown piece are each refused" {
   expect not tiles_2_by_2(each("x1", "x3"), [flat((0, 0)), flat((1, 0))])
   expect not tiles_2_by_2("", [flat((0, 0)), Placement { ..flat((1, 0)), piece: 1 }])
 }
+
+test "an 'up to' count refuses only too many copies" {
+  tiles = [flat((0, 0)), flat((1, 0))]
+  expect tiles_2_by_2(each("x<=2", "x<=3"), tiles)
+  expect not tiles_2_by_2("x<=1", tiles)
+}

@@ -17,11 +17,11 @@ pub fn find_numbering(puzzle: Puzzle, placements: [Placement]) -> Numbering? {
   if counted.is_empty() { none } else { by_equations(puzzle, placements, counted) }
 }
 
-// Numbers every square 1, modulo a number that divides the size of each piece with no count.
+// Numbers every square 1, modulo a number that divides the size of each piece with no exact count.
 fn by_area(puzzle: Puzzle) -> Numbering? {
   var common = 0
   for piece in puzzle.pieces {
-    if piece.supply is :unlimited { common = common.gcd(piece.shape.size) }
+    if piece.supply is not :exactly(_) { common = common.gcd(piece.shape.size) }
   }
 
   if common == 1 { return none }

@@ -145,7 +145,7 @@ fn compare_with_model(puzzle: Puzzle) {
 
   expect numbering.check(puzzle)
   expect model.has_numbering(puzzle, numbering.modulus() else model.huge_prime)
-  if by_area(puzzle) is none and puzzle.pieces.all(piece => piece.supply is :unlimited) {
+  if by_area(puzzle) is none and puzzle.pieces.all(piece => model.required(piece) == 0) {
     smaller = model.moduli.filter(modulus => modulus < (numbering.modulus() else 0))
     expect not smaller.any(modulus => model.has_numbering(puzzle, modulus))
   }
@@ -170,7 +170,7 @@ fn has_any_numbering(puzzle: Puzzle) -> Bool {
 // Says whether no copies of the pieces have the board's area, even if some may be taken away.
 fn has_wrong_area(puzzle: Puzzle) -> Bool {
   rest = puzzle.board.size - puzzle.pieces.sum(piece => piece.shape.size * model.required(piece))
-  sizes = puzzle.pieces.filter(piece => piece.supply is :unlimited).map(piece => piece.shape.size)
+  sizes = puzzle.pieces.filter(piece => model.required(piece) == 0).map(piece => piece.shape.size)
   if sizes.is_empty() { return rest != 0 }
   model.moduli.any(modulus => sizes.all(size => size % modulus == 0) and rest % modulus != 0)
 }
@@ -217,4 +217,15 @@ test "the board totals more than the pieces, whichever color it has more of" {
 
 test "squares are counted as 1 each, even if the pieces have more of them" {
   expect summary(rectangle(1, 4) + "piece domino x3\n##") == (0, "1")
+}
+
+test "an 'up to' count gets the numbering that no count would" (small: SmallPuzzle) {
+  puzzle = small.puzzle()
+  pieces = puzzle.pieces.map(piece => if piece.supply is :up_to(_) {
+    Piece { ..piece, supply: :unlimited }
+  } else {
+    piece
+  })
+
+  expect find(puzzle) == find(Puzzle { ..puzzle, pieces })
 }

@@ -24,6 +24,7 @@ check 0 'Possible.' strip
 check 1 'Unknown.' --steps 0 strip
 check 2 'no such file or folder' missing
 check 0 usage --help
+check 0 "'x<=3'" --help
 
 examples=$(dirname "$0")/../examples
 check 0 'But the board totals 2.' "$examples/chessboard.txt"
