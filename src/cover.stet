@@ -7,7 +7,7 @@ import ./numbering {
   Numbering, counted_shares, covers_its_share, is_proof, share, sum_over, weight,
 }
 import ./placements { Placement, is_legal, squares_under }
-import ./puzzle { Puzzle, Square }
+import ./puzzle { Puzzle, Square, Supply }
 
 // A pile of copies of one placement.
 pub data Pile { placement: Placement, height: Integer }
@@ -21,6 +21,15 @@ pub spec fn copies_of(piles: [Pile], piece: Int) -> Int {
   piles.sum(pile => if pile.placement.piece == piece { pile.height.value() } else { 0 })
 }
 
+// Says whether the layers keep to a piece's supply on average.
+pub spec fn layers_keep_to(supply: Supply, depth: Int, used: Int) -> Bool {
+  match supply {
+    :unlimited => true
+    :exactly(copies) => used == depth * copies
+    :up_to(copies) => used <= depth * copies
+  }
+}
+
 pub spec fn is_cover(puzzle: Puzzle, cover: Cover) -> Bool {
   depth = cover.depth.value()
   depth > 0
@@ -29,7 +38,7 @@ pub spec fn is_cover(puzzle: Puzzle, cover: Cover) -> Bool {
     })
     and (every square in puzzle.board { depth_at(puzzle, cover.piles, square) == depth })
     and (every index, piece in puzzle.pieces {
-      if piece.supply is :exactly(copies) { copies_of(cover.piles, index) == depth * copies }
+      layers_keep_to(piece.supply, depth, copies_of(cover.piles, index))
     })
 }
 
@@ -82,13 +91,17 @@ fn Cover.copies(self, piece: Int) -> Integer {
 
 fn Cover.counts_match(self, puzzle: Puzzle) -> Bool {
   claim result == every index, piece in puzzle.pieces {
-    if piece.supply is :exactly(copies) { copies_of(@piles, index) == @depth.value() * copies }
+    layers_keep_to(piece.supply, @depth.value(), copies_of(@piles, index))
   }
 
   for index, piece in puzzle.pieces {
-    if piece.supply is :exactly(copies) and @copies(index).compare(@depth.mul_int(copies)) != 0 {
-      return false
+    is_kept = match piece.supply {
+      :unlimited => true
+      :exactly(copies) => @copies(index).compare(@depth.mul_int(copies)) == 0
+      :up_to(copies) => @copies(index).compare(@depth.mul_int(copies)) <= 0
     }
+
+    if not is_kept { return false }
   }
 
   true

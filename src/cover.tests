@@ -31,3 +31,10 @@ test "each layer has the counted copies, on average" {
   expect covers(text, [1, 1, 1], depth: 2)
   expect not covers(text, [1, 1, 2], depth: 3)
 }
+
+test "each layer has no more than an 'up to' count, on average" {
+  text = rectangle(1, 2) + "piece dot x<=1\n#\npiece domino\n##"
+  expect covers(text, [0, 0, 1], depth: 1)
+  expect covers(text, [1, 1, 1], depth: 2)
+  expect not covers(text, [2, 2, 1], depth: 3)
+}

@@ -25,8 +25,8 @@ const max_work = 8_000_000_000
 const easy_number = 20
 const work_for_smaller = 1_000_000_000
 
-// Each counted piece has to fit somewhere, or it has no limit. If one doesn't, there's an exact
-// numbering.
+// Each exactly counted piece has to fit somewhere, or it has no limit. If one doesn't, there's an
+// exact numbering.
 pub fn find_numbering(puzzle: Puzzle, placements: [Placement]) -> Outcome {
   claim if puzzle.board.size <= small_board { result is :found(_) | :ruled_out(_) }
 
@@ -70,7 +70,7 @@ fn on_large_board(puzzle: Puzzle, placements: [Placement], take budget: Budget) 
   by_rounding(puzzle, placements, budget)
 }
 
-// Numbers every square -1, if the counted pieces alone are larger than the board.
+// Numbers every square -1, if the exactly counted pieces alone are larger than the board.
 fn by_area(puzzle: Puzzle) -> Numbering? {
   if search.area_beyond_counts(puzzle) is not none { return none }
   limits =
@@ -83,7 +83,7 @@ fn by_area(puzzle: Puzzle) -> Numbering? {
 }
 
 fn by_rounding(puzzle: Puzzle, placements: [Placement], take budget: Budget) -> Outcome {
-  counted = weighing.counted_pieces(puzzle)
+  counted = weighing.counted_pieces(puzzle).filter(each => each.is_exact)
   system = weighing.equations_for(puzzle, placements, counted)
   match rounding.find_weights(system, counted.size, budget) {
     :found(weights) =>
@@ -105,11 +105,17 @@ fn cover_from(placements: [Placement], amounts: [Integer]) -> Cover {
 // much, and the difference between their prices is its value. The prices say that no placement
 // covers more than its limit, and that the lead is at least 1. Their cost is then the sum of the
 // weights, ignoring signs.
+//
+// An "up to" piece can't be used too little, so that row is left empty. Its price is then zero, and
+// the piece's limit isn't negative.
 fn program_for(system: System, counted: [Counted]) -> Program {
-  board = List.filled_by(system.multiplicities.size, at => entries(at, system.multiplicities[at]))
+  board = List.filled_by(
+    system.multiplicities.size,
+    at => entries(counted, at, system.multiplicities[at]),
+  )
   columns = system.equations.map(unknowns => Column {
     gain: 0,
-    entries: unknowns.flat_map(unknown => entries(unknown, -1)),
+    entries: unknowns.flat_map(unknown => entries(counted, unknown, -1)),
   })
 
   Program {
@@ -118,30 +124,32 @@ fn program_for(system: System, counted: [Counted]) -> Program {
   }
 }
 
-fn entries(unknown: Size, factor: Int) -> List<Entry> {
-  [Entry { row: 2 * unknown, factor }, Entry { row: 2 * unknown + 1, factor: -factor }]
+fn entries(counted: [Counted], unknown: Size, factor: Int) -> List<Entry> {
+  too_much = Entry { row: 2 * unknown + 1, factor: -factor }
+  if counted.get(unknown) is some(piece) and not piece.is_exact { return [too_much] }
+  [Entry { row: 2 * unknown, factor }, too_much]
 }
 
 // Takes any common factor out of the weights, and gives each counted piece the most that it covers.
+// For an "up to" piece, that includes the 0 that an unused copy covers.
 fn with_limits(puzzle: Puzzle, placements: [Placement], weights: [Integer]) -> Numbering {
   var numbering = Numbering { weights: Map(), shares: [], kind: :at_most }
   for at, weight in fractions.without_common_factor(weights) {
     numbering.weights[puzzle.board.key_at(at)] = weight
   }
 
-  var limits: List<Integer?> = puzzle.pieces.map(piece => if piece.supply is not :exactly(_) {
-    Integer.from_int(0)
-  } else {
-    none
+  var limits: List<Integer?> = puzzle.pieces.map(piece => match piece.supply {
+    :unlimited | :up_to(_) => Integer.from_int(0)
+    :exactly(_) => none
   })
 
   for placement in placements {
-    if puzzle.pieces[placement.piece].supply is not :exactly(_) { continue }
+    if puzzle.pieces[placement.piece].supply is :unlimited { continue }
     covered = numbering.sum(placement.squares(puzzle))
     if limits[placement.piece] is some(limit) and limit.compare(covered) >= 0 { continue }
     limits[placement.piece] = covered
   }
 
-  numbering.shares = limits.map(limit => limit else panic("a counted piece fits somewhere"))
+  numbering.shares = limits.map(limit => limit else panic("an exactly counted piece fits"))
   numbering
 }

@@ -17,7 +17,7 @@ fn size_of(weights: [Int]) -> Int { weights.sum(weight => weight.abs()) }
 // Checks that no numbering with few nonzero weights, all small, is plainer than the one found.
 fn compare_with_trying_all(puzzle: Puzzle) {
   ways = model.positions_by_piece(puzzle)
-  if ways.any(list => list.is_empty()) { return }
+  if model.has_stranded_piece(puzzle) { return }
   found = weights_for(puzzle)
   if found is some(weights) { expect not model.can_tile(puzzle) and size_of(weights) > 0 }
   for other in model.numberings_up_to(puzzle.board.size, total: 4) {
@@ -42,6 +42,19 @@ test "two squares that need the same partner are singled out" {
 test "counts may be as large as an Int" {
   pieces = "piece a x{Int.max_value()}\n##\npiece b x{Int.max_value() - 1}\n##\npiece dot\n#"
   expect weights_for(reader.read(rectangle(1, 3) + pieces)) == [0, -1, 0]
+}
+
+test "an 'up to' count may be as large as an Int, and its limit is never negative" {
+  puzzle =
+    reader.read(rectangle(1, 3) + "piece a x2\n##\npiece b x<={Int.max_value()}\n###\npiece dot\n#")
+  expect weights_for(puzzle) == [0, -1, 0]
+  expect find(puzzle) is :found(numbering) and numbering.shares[1].is_zero()
+}
+
+test "an 'up to' count gives a proof just while it's too small" {
+  copies = each(1..=9)
+  puzzle = reader.read(rectangle(3, 5) + "piece O\n##\n##\npiece dot x<={copies}\n#")
+  expect (weights_for(puzzle) is not none) == (copies < 7)
 }
 
 test "a board of 150 squares is settled either way" {
@@ -94,6 +107,7 @@ test "with too little work the hunt gives up, and never says that there's nothin
 test "rounding finds a numbering just when the exact hunt does" (small: SmallPuzzle) {
   puzzle = small.puzzle()
   if model.positions_by_piece(puzzle).any(list => list.is_empty()) { return }
+  if puzzle.pieces.any(piece => piece.supply is :up_to(_)) { return }
   outcome = on_large_board(puzzle, placements.distinct(puzzle), Budget(max_work))
   if find(puzzle) is :found(_) {
     expect outcome is :found(numbering) and numbering.check(puzzle)

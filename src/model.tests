@@ -141,6 +141,11 @@ pub fn ways_to_lie(puzzle: Puzzle, piece: Piece) -> List<List<Square>> {
   ways.keys().sorted()
 }
 
+// Says whether a piece that has to be used fits nowhere.
+pub fn has_stranded_piece(puzzle: Puzzle) -> Bool {
+  puzzle.pieces.any(piece => required(piece) > 0 and ways_to_lie(puzzle, piece).is_empty())
+}
+
 pub const tetrominoes = """
   piece I x1
   ####
@@ -253,13 +258,16 @@ pub fn positions_by_piece(puzzle: Puzzle) -> List<List<List<Int>>> {
 }
 
 // Returns the board's lead under an "at most" numbering, or none if a piece with no count covers
-// more than 0. A counted piece has to fit somewhere.
+// more than 0. An exactly counted piece has to fit somewhere.
 pub fn lead(puzzle: Puzzle, ways: [List<List<Int>>], weights: [Int]) -> Int? {
   var ahead = weights.sum()
   for index, piece in puzzle.pieces {
     sums = ways[index].map(way => way.sum(position => weights[position]))
     if piece.supply is :exactly(copies) {
       ahead -= copies * (sums.max() else panic("the piece fits"))
+    } else if piece.supply is :up_to(copies) {
+      // The worst case is to use every copy or none.
+      ahead -= max(copies * (sums.max() else 0), 0)
     } else if sums.any(sum => sum > 0) {
       return none
     }

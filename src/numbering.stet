@@ -3,7 +3,7 @@ part proofs/numbering
 
 import big { Integer }
 import ./placements { Placement, is_legal, squares_under }
-import ./puzzle { Puzzle, Square }
+import ./puzzle { Puzzle, Square, Supply }
 import ./tiling { all_covered, is_tiling }
 
 pub type Modulus = Int where it >= 2
@@ -13,7 +13,7 @@ pub type Kind = exact | modulo(Modulus) | at_most
 
 pub data Numbering {
   weights: Map<Square, Integer>,
-  // What each piece covers, or covers at most, wherever it lies. Only a piece with an exact count
+  // What each piece covers, or covers at most, wherever it lies. `may_have_share` says which pieces
   // may have a share other than zero.
   shares: List<Integer>,
   kind: Kind,
@@ -31,10 +31,25 @@ pub spec fn sum_over(numbering: Numbering, squares: [Square]) -> Int {
   squares.sum(square => weight(numbering, square))
 }
 
+// An unused copy covers zero. So an "up to" piece's count times its share can only be an upper
+// limit, and only if the share isn't negative.
+pub spec fn may_have_share(supply: Supply, kind: Kind, amount: Int) -> Bool {
+  match supply {
+    :unlimited => amount == 0
+    :exactly(_) => true
+    :up_to(_) => if kind is :at_most { amount >= 0 } else { amount == 0 }
+  }
+}
+
 // What the copies of the first `pieces` pieces add up to, leaving out those with no count.
 pub spec fn counted_shares(puzzle: Puzzle, numbering: Numbering, pieces: Int) -> Int {
   if pieces <= 0 { return 0 }
-  copies = if puzzle.pieces.get(pieces - 1)?.supply is some(:exactly(count)) { count } else { 0 }
+  copies = if puzzle.pieces.get(pieces - 1)?.supply is some(:exactly(count) | :up_to(count)) {
+    count
+  } else {
+    0
+  }
+
   counted_shares(puzzle, numbering, pieces - 1) + copies * share(numbering, pieces - 1)
 }
 
@@ -58,7 +73,7 @@ pub spec fn is_proof(puzzle: Puzzle, numbering: Numbering) -> Bool {
   numbering.shares.size == puzzle.pieces.size
     and (every square in puzzle.board { numbering.weights.has(square) })
     and (every index, piece in puzzle.pieces {
-      if piece.supply is not :exactly(_) { share(numbering, index) == 0 }
+      may_have_share(piece.supply, numbering.kind, share(numbering, index))
     })
     and (every placement: Placement {
       if is_legal(puzzle, placement) { covers_its_share(puzzle, numbering, placement) }
@@ -104,14 +119,14 @@ pub fn Numbering.sum(self, squares: [Square]) -> Integer {
   total
 }
 
-// Returns what all the pieces of any tiling would cover between them.
+// Returns what all the pieces of any tiling would cover between them, or cover at most.
 pub fn Numbering.pieces_total(self, puzzle: Puzzle) -> Integer {
   require @shares.size == puzzle.pieces.size
   claim result.value() == counted_shares(puzzle, self, puzzle.pieces.size)
 
   var total = Integer.from_int(0)
   for index, piece in puzzle.pieces {
-    if piece.supply is :exactly(copies) { total = total.add(@shares[index].mul_int(copies)) }
+    if piece.supply.count() is some(copies) { total = total.add(@shares[index].mul_int(copies)) }
   }
 
   total
@@ -143,6 +158,16 @@ fn Numbering.allows(self, excess: Integer) -> Bool {
   if @kind is :at_most { excess.sign() <= 0 } else { @reduce(excess).is_zero() }
 }
 
+fn Numbering.accepts_share(self, supply: Supply, amount: Integer) -> Bool {
+  claim result == may_have_share(supply, @kind, amount.value())
+
+  match supply {
+    :exactly(_) => true
+    :up_to(_) if @kind is :at_most => amount.sign() >= 0
+    :up_to(_) | :unlimited => amount.is_zero()
+  }
+}
+
 fn Numbering.holds_for(self, puzzle: Puzzle, placement: Placement) -> Bool {
   require placement.piece < @shares.size
   claim result == covers_its_share(puzzle, self, placement)
@@ -156,7 +181,7 @@ pub fn Numbering.check(self, puzzle: Puzzle) -> Bool {
   if @shares.size != puzzle.pieces.size { return false }
   if not puzzle.board.all(square => @weights.has(square)) { return false }
   for index, piece in puzzle.pieces {
-    if piece.supply is not :exactly(_) and not @shares[index].is_zero() { return false }
+    if not @accepts_share(piece.supply, @shares[index]) { return false }
   }
 
   legal = placements.all_legal(puzzle)

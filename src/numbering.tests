@@ -75,3 +75,14 @@ test "an 'up to' piece has to cover zero, in whole numbers or with a modulus" {
   expect not proves(text, [1, 1, 1, 1], [2], each(Kind.exact, :modulo(3)))
   expect proves(tee + "piece domino x<=3\n##", [1, -1, 1, 1], [0])
 }
+
+test "the board has to total more than all the copies of an 'up to' piece" {
+  copies = each(1..=5)
+  expect proves(rectangle(1, 3) + "piece dot x<={copies}\n#", [1, 1, 1], [1], :at_most)
+    == (copies < 3)
+}
+
+test "an 'up to' piece's limit can't be negative, since its copies may be left out" {
+  text = rectangle(1, 3) + "piece peg x<=4\n#\npiece dot\n#"
+  expect not proves(text, [-1, -1, -1], [-1, 0], :at_most)
+}

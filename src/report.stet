@@ -73,7 +73,9 @@ fn pieces_total(puzzle: Puzzle, numbering: Numbering) -> Text {
   var terms = List<Text>()
   for index, piece in puzzle.pieces {
     share = numbering.shares[index]
-    if piece.supply is :exactly(copies) and not share.is_zero() { terms.push("{copies} × {share}") }
+    if piece.supply.count() is some(copies) and not share.is_zero() {
+      terms.push("{copies} × {share}")
+    }
   }
 
   total = with_remainder(numbering, numbering.pieces_total(puzzle))

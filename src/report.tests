@@ -69,8 +69,9 @@ fn check_printed_proof(puzzle: Puzzle, text: Str) {
   var pieces_total = 0, terms = List<Text>()
   for index, piece in puzzle.pieces {
     share = printed.shares[index]
-    if piece.supply is not :exactly(_) { expect share == 0 }
-    if piece.supply is :exactly(copies) and share != 0 {
+    if piece.supply is :unlimited { expect share == 0 }
+    if piece.supply is :up_to(_) and not printed.is_at_most { expect share == 0 }
+    if piece.supply is :exactly(copies) | :up_to(copies) and share != 0 {
       pieces_total += copies * share
       terms.push("{copies} × {share}")
     }
@@ -80,6 +81,7 @@ fn check_printed_proof(puzzle: Puzzle, text: Str) {
     if printed.is_at_most {
       expect sums.all(sum => sum <= share)
       if piece.supply is :exactly(_) { expect sums.has(share) }
+      if piece.supply is :up_to(_) { expect (sums + [0]).max() == share }
     } else {
       expect sums.all(sum => are_equal(sum, share, printed.modulus))
     }
@@ -292,6 +294,13 @@ test "an 'at most' proof gives each limit, and each placement's own sum" {
   expect text.contains("would total at most 2 × -1 = -2.\n")
   check_printed_proof(puzzle, text)
   check_printed_list(puzzle, Proof(puzzle, text), list_placements(puzzle, :impossible(numbering)))
+}
+
+test "the working mixes exact and 'up to' counts, and leaves out a piece whose limit is 0" {
+  pieces = "piece a x1\n##\npiece b x<=2\n#\npiece box x<=5\n##\n##\npiece long\n#########"
+  puzzle = reader.read(rectangle(1, 7) + pieces)
+  check_printed(puzzle)
+  expect explain(puzzle, answer.solve(puzzle, 0), 0).contains("at most 1 × 2 + 2 × 1 = 4.\n")
 }
 
 test "an unknown answer says if the hunt gave up" {

@@ -11,9 +11,10 @@ pub fn find_numbering(puzzle: Puzzle, placements: [Placement]) -> Numbering? {
   if by_area(puzzle) is some(numbering) { return numbering }
   if by_unreached_square(puzzle, placements) is some(numbering) { return numbering }
 
-  // It's simpler for every piece to cover zero, so the counts are a last resort.
+  // It's simpler for every piece to cover zero, so the counts are a last resort. Only exact
+  // ones are any use, since copies that may be left out have to cover zero.
   if by_equations(puzzle, placements, counted: []) is some(numbering) { return numbering }
-  counted = counted_pieces(puzzle)
+  counted = counted_pieces(puzzle).filter(each => each.is_exact)
   if counted.is_empty() { none } else { by_equations(puzzle, placements, counted) }
 }
 
@@ -54,12 +55,13 @@ fn by_unreached_square(puzzle: Puzzle, placements: [Placement]) -> Numbering? {
 }
 
 // A piece whose share is solved for. Any other piece has to cover zero.
-pub data Counted { piece: Size, copies: Int }
+pub data Counted { piece: Size, copies: Int, is_exact: Bool }
 
 pub fn counted_pieces(puzzle: Puzzle) -> List<Counted> {
   var counted = List<Counted>()
   for piece, details in puzzle.pieces {
-    if details.supply is :exactly(copies) { counted.push(Counted { piece, copies }) }
+    copies = details.supply.count() else continue
+    counted.push(Counted { piece, copies, is_exact: details.supply is :exactly(_) })
   }
 
   counted
