@@ -4,31 +4,41 @@
 // numbers each square by how far short it falls. At the best such cover no placement covers more
 // than zero, or more of it would be laid. So the numbering is valid, unless it's all zeros.
 import ./linear { System }
+import ./weighing { Counted }
 
 pub type Estimate {
   pub readonly values: List<F64>,  // One for each unknown.
   emphasis: List<F64>,             // How much it matters that each unknown falls short.
   placements: List<Laid>,
-  streak: Int = 0,  // The steps since momentum last carried the amounts the wrong way.
+  optional: List<Size>,  // The unknowns of "up to" pieces, which may fall short at no cost.
+  streak: Int = 0,       // The steps since momentum last carried the amounts the wrong way.
 }
 
 // `ahead` is where momentum would take the amount, and `stride` is how far it's safe to move it.
 type Laid { amount: F64 = 0.0, ahead: F64 = 0.0, stride: F64 }
 
-pub fn Estimate.new(system: System, first_square: Size) -> Estimate {
+pub fn Estimate.new(system: System, counted: [Counted]) -> Estimate {
+  first_square = counted.size
   var uses = List.filled(system.multiplicities.size, 0.0)
   for unknowns in system.equations {
     for unknown in unknowns { uses[unknown] += 1.0 }
   }
 
   // A counted piece is in every one of its placements, and would otherwise outweigh the squares.
+  // An "up to" piece may have none.
   usual = uses[first_square..].sum() / F64(uses.size - first_square)
-  emphasis = List.filled_by(uses.size, at => if at < first_square { usual / uses[at] } else { 1.0 })
+  emphasis = List.filled_by(uses.size, at => if at < first_square {
+    usual / max(uses[at], 1.0)
+  } else {
+    1.0
+  })
+
   placements = system.equations.map(unknowns => Laid {
     stride: 1.0 / unknowns.sum(unknown => uses[unknown] * emphasis[unknown]),
   })
 
-  Estimate { values: List.filled(uses.size, 0.0), emphasis, placements }
+  optional = List.filled_by(counted.size, at => Size(at)).filter(at => not counted[at].is_exact)
+  Estimate { values: List.filled(uses.size, 0.0), emphasis, placements, optional }
 }
 
 // Takes one step of gradient descent, with Nesterov's momentum.
@@ -39,6 +49,7 @@ pub fn Estimate.improve(edit self, system: System) {
   }
 
   for at, emphasis in @emphasis { @values[at] *= emphasis }
+  for at in @optional { @values[at] = min(@values[at], 0.0) }
   momentum = F64(@streak) / F64(@streak + 3)
   var progress = 0.0
   for at, unknowns in system.equations {

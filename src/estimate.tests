@@ -7,7 +7,7 @@ fn settled(text: Str) -> Estimate {
   puzzle = reader.read(text)
   counted = weighing.counted_pieces(puzzle)
   system = weighing.equations_for(puzzle, placements.distinct(puzzle), counted)
-  var estimate = Estimate(system, counted.size)
+  var estimate = Estimate(system, counted)
   for _ in 0..1000 { estimate.improve(system) }
   estimate
 }
@@ -24,4 +24,10 @@ test "the estimate comes to a valid numbering" {
 test "a board that can be tiled is covered evenly" {
   pieces = each("piece L\n##\n#", "piece L x5\n##\n#\npiece domino\n##\npiece dot x1\n#")
   expect settled(rectangle(6, 6) + pieces).is_even()
+}
+
+test "an 'up to' piece may be used less than its count, but not more" {
+  (copies, is_enough) = each((8, false), (9, true), (20, true))
+  pieces = "piece O\n##\n##\npiece dot x<={copies}\n#\npiece long x<=1\n######"
+  expect settled(rectangle(5, 5) + pieces).is_even() == is_enough
 }

@@ -83,9 +83,13 @@ fn by_area(puzzle: Puzzle) -> Numbering? {
 }
 
 fn by_rounding(puzzle: Puzzle, placements: [Placement], take budget: Budget) -> Outcome {
-  counted = weighing.counted_pieces(puzzle).filter(each => each.is_exact)
+  // An "up to" count that's enough for the whole board rules nothing out, and could overflow a sum.
+  counted = weighing.counted_pieces(puzzle).filter(each => {
+    each.is_exact or each.copies < puzzle.board.size.ceil_div(puzzle.pieces[each.piece].shape.size)
+  })
+
   system = weighing.equations_for(puzzle, placements, counted)
-  match rounding.find_weights(system, counted.size, budget) {
+  match rounding.find_weights(system, counted, budget) {
     :found(weights) =>
       :found(with_limits(puzzle, placements, weights.map(n => Integer.from_int(n))))
     :not_found => :not_found

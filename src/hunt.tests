@@ -80,6 +80,20 @@ test "a large board with a local fault has zeros everywhere else" {
   expect weights_for(puzzle)?.filter(weight => weight != 0).sorted() == [-1, -1, 1, 1, 1, 1]
 }
 
+test "on a large board too, an 'up to' count gives a proof just while it's too small" {
+  // The squares leave a row and a column bare.
+  copies = each(1, 24, 25, 168, Int.max_value())
+  puzzle = reader.read(rectangle(13, 13) + "piece O\n##\n##\npiece dot x<={copies}\n#")
+  expect if copies < 25 { weights_for(puzzle) is not none } else { find(puzzle) == :not_found }
+}
+
+test "a large board's proof isn't lost to an 'up to' piece that's no help" {
+  spare = "piece spare x<={each(1, 99, Int.max_value())}\n{each(".##\n##", "#".repeat(21))}"
+  weights = weights_for(reader.read(rectangle(20, 20) + s_piece + "\n" + spare))
+    else panic("there's a proof")
+  expect largest(weights) is 1 | 2
+}
+
 test "the hunt is exact on 150 squares, and an estimate on 151" {
   pieces = "piece domino\n##\npiece bar x1\n###\npiece dot\n#"
   expect find(reader.read(rectangle(1, 150) + pieces)) is :ruled_out(_)
@@ -106,8 +120,7 @@ test "with too little work the hunt gives up, and never says that there's nothin
 
 test "rounding finds a numbering just when the exact hunt does" (small: SmallPuzzle) {
   puzzle = small.puzzle()
-  if model.positions_by_piece(puzzle).any(list => list.is_empty()) { return }
-  if puzzle.pieces.any(piece => piece.supply is :up_to(_)) { return }
+  if model.has_stranded_piece(puzzle) { return }
   outcome = on_large_board(puzzle, placements.distinct(puzzle), Budget(max_work))
   if find(puzzle) is :found(_) {
     expect outcome is :found(numbering) and numbering.check(puzzle)

@@ -1,6 +1,7 @@
 // Looks for an "at most" numbering with small numbers, by rounding ever better estimates.
 import ./estimate { Estimate }
 import ./linear { System }
+import ./weighing { Counted }
 import ./work { Budget }
 
 // `found` has a weight for each square.
@@ -9,7 +10,7 @@ pub type Outcome = found(List<Int>) | not_found | gave_up
 // No equation's unknowns may add up to more than zero, and the weighted total has to be positive.
 type Problem {
   system: read System,
-  first_square: Size,
+  counted: [Counted],
   users: List<List<Size>>,  // The equations that each unknown is in.
   pass: Int,                // The work that it takes to go through all of the equations once.
 }
@@ -20,10 +21,10 @@ const patience = 4
 // A wild estimate of a counted piece's limit is dropped, before it can overflow a sum.
 const max_value = 1 << 32
 
-// The unknowns before `first_square` are minus the limits of the counted pieces.
-pub fn find_weights(system: System, first_square: Size, take budget: Budget) -> Outcome {
-  problem = Problem(system, first_square)
-  var estimate = Estimate(system, first_square), best: Outcome = :gave_up
+// The unknowns before the squares are minus the limits of the counted pieces.
+pub fn find_weights(system: System, counted: [Counted], take budget: Budget) -> Outcome {
+  problem = Problem(system, counted)
+  var estimate = Estimate(system, counted), best: Outcome = :gave_up
   var ceiling = Int.max_value(), steps = 16, misses = 0
   while ceiling > 0 and (best is :gave_up or misses < patience) {
     for _ in 0..steps {
@@ -48,18 +49,18 @@ pub fn find_weights(system: System, first_square: Size, take budget: Budget) -> 
   best
 }
 
-fn Problem.new(system: System, first_square: Size) -> Problem {
+fn Problem.new(system: System, counted: [Counted]) -> Problem {
   var users = List.filled(system.multiplicities.size, List<Size>())
   for at, unknowns in system.equations {
     for unknown in unknowns { users[unknown].push(at) }
   }
 
   pass = users.size + system.equations.sum(unknowns => unknowns.size + 2)
-  Problem { system, first_square, users, pass }
+  Problem { system, counted, users, pass }
 }
 
 fn Problem.smallest_rounding(self, values: [F64], limit: Int, edit budget: Budget) -> List<Int>? {
-  largest = try values[@first_square..].map(value => value.abs()).max()
+  largest = try values[@counted.size..].map(value => value.abs()).max()
   var bound = 1
   while bound <= limit {
     targets = values.map(value => value * F64(bound) / largest)
@@ -93,7 +94,7 @@ fn Problem.rounded(self, targets: [F64], bias: F64, bound: Int, edit budget: Bud
   for at, unknowns in @system.equations {
     while draft.sums[at] > 0 {
       can_fall =
-        unknowns.filter(unknown => unknown >= @first_square and draft.values[unknown] > -bound)
+        unknowns.filter(unknown => unknown >= @counted.size and draft.values[unknown] > -bound)
       square = try can_fall.max_by(square => F64(draft.values[square]) - targets[square])
       budget.spend(20 + 4 * unknowns.size + @users[square].size)
       fall = min(draft.sums[at].ceil_div(unknowns.size), draft.values[square] + bound)
@@ -103,12 +104,17 @@ fn Problem.rounded(self, targets: [F64], bias: F64, bound: Int, edit budget: Bud
 
   // The counted pieces come last, so that their limits leave room for the squares to rise.
   for unknown, users in reverse @users {
-    var room = if unknown >= @first_square { bound - draft.values[unknown] } else { max_value }
+    var room = match @counted.get(unknown) {
+      none => bound - draft.values[unknown]
+      some(piece) if piece.is_exact => max_value
+      some(_) => -draft.values[unknown]  // An "up to" piece's limit can't be negative.
+    }
+
     for user in users { room = min(room, -draft.sums[user]) }
     if room > 0 { draft.add(self, unknown, room) }
   }
 
   var lead = 0
   for unknown, value in draft.values { lead += value * @system.multiplicities[unknown] }
-  if lead > 0 { copy draft.values[@first_square..] } else { none }
+  if lead > 0 { copy draft.values[@counted.size..] } else { none }
 }
