@@ -27,6 +27,7 @@ None.
 - If that one has a number beyond 20, either side of zero, one with smaller numbers is tried for and printed instead. On a rectangle up to 10 by 10 with one tromino, tetromino or pentomino, no number goes beyond 50.
 - On a larger board, any "at most" numbering will do, the smaller the better. The hunt may give up, after an amount of work that's the same on every run, and adds no more than about ten seconds. "Unknown" says whether it gave up.
 - Exactly counted pieces that are larger than the board always get a proof, which is an "at most" one if there's no other. "Up to" pieces may be larger than the board.
+- A supply that's smaller than the board, with every copy used, always gets a proof too.
 - A proof that counts squares comes first, then one in which every piece covers zero, and only then one that relies on the exact counts. One that relies on an "up to" count is always an "at most" proof, even if it only counts squares.
 - Between an exact numbering and the one with the smallest modulus, the one with fewer different numbers is printed. A tie goes to the exact one.
 - A proof that counts squares numbers each of them 1. Any other exact numbering's sign is chosen so that the board totals more than the pieces.

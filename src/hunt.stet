@@ -44,7 +44,7 @@ pub fn find_numbering(puzzle: Puzzle, placements: [Placement]) -> Outcome {
 
 fn made_smaller(puzzle: Puzzle, placements: [Placement], take plainest: Numbering) -> Numbering {
   if largest_number(plainest).compare(Integer.from_int(easy_number)) <= 0 { return plainest }
-  if by_area(puzzle) is some(numbering) { return numbering }
+  if by_area(puzzle, placements) is some(numbering) { return numbering }
   :found(rounded) = by_rounding(puzzle, placements, Budget(work_for_smaller)) else return plainest
   if largest_number(rounded).compare(largest_number(plainest)) < 0 { rounded } else { plainest }
 }
@@ -59,7 +59,7 @@ fn largest_number(numbering: Numbering) -> Integer {
 }
 
 fn on_large_board(puzzle: Puzzle, placements: [Placement], take budget: Budget) -> Outcome {
-  if by_area(puzzle) is some(numbering) { return :found(numbering) }
+  if by_area(puzzle, placements) is some(numbering) { return :found(numbering) }
 
   // Setting up, and checking and printing a proof, all go through each piece in up to eight poses
   // on every square. On a huge board, that alone would take too long.
@@ -70,8 +70,13 @@ fn on_large_board(puzzle: Puzzle, placements: [Placement], take budget: Budget) 
   by_rounding(puzzle, placements, budget)
 }
 
-// Numbers every square -1, if the exactly counted pieces alone are larger than the board.
-fn by_area(puzzle: Puzzle) -> Numbering? {
+// Numbers every square 1 if the whole supply is smaller than the board, or -1 if the exactly
+// counted pieces alone are larger.
+fn by_area(puzzle: Puzzle, placements: [Placement]) -> Numbering? {
+  if search.has_too_few_squares(puzzle) {
+    return with_limits(puzzle, placements, List.filled(puzzle.board.size, Integer.from_int(1)))
+  }
+
   if search.area_beyond_counts(puzzle) is not none { return none }
   limits =
     puzzle.pieces.map(piece => if piece.supply is not :exactly(_) { 0 } else { -piece.shape.size })

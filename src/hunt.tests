@@ -107,6 +107,12 @@ test "too many counted squares are proved on any board, with no work to spend" {
     and numbering.check(puzzle)
 }
 
+test "a supply that's too small is proved on any board, with no work to spend" {
+  puzzle = reader.read(rectangle(20, 20) + "piece a x<=199\n##\npiece dot x1\n#")
+  expect on_large_board(puzzle, placements.distinct(puzzle), Budget(0)) is :found(numbering)
+    and numbering.check(puzzle)
+}
+
 test "with too little work the hunt gives up, and never says that there's nothing" {
   puzzle = reader.read(rectangle(20, 20) + s_piece)
   (work, is_enough) = each((0, false), (2_000_000, false), (2_300_000, false), (3_000_000, true))

@@ -37,6 +37,7 @@ type Choice { options: List<Size>, next: Size = 0, closed_before: Size }
 // A step is laying one piece, whether or not it's taken up again.
 pub fn find_tiling(puzzle: Puzzle, placements: [Placement], max_steps: Int) -> Outcome {
   spare_area = area_beyond_counts(puzzle) else return :exhausted
+  if has_too_few_squares(puzzle) { return :exhausted }
   options = Options(puzzle, placements)
   var state = State(puzzle, options, spare_area), choices = List<Choice>(), steps = 0
   loop {
@@ -66,6 +67,18 @@ pub fn area_beyond_counts(puzzle: Puzzle) -> Size? {
   }
 
   spare
+}
+
+// Says whether all the copies of all the pieces are smaller than the board.
+pub fn has_too_few_squares(puzzle: Puzzle) -> Bool {
+  var bare = puzzle.board.size
+  for piece in puzzle.pieces {
+    copies = piece.supply.count() else return false
+    if copies >= bare.ceil_div(piece.shape.size) { return false }
+    bare -= copies * piece.shape.size
+  }
+
+  true
 }
 
 // Takes up pieces until some choice has an option left to try, and returns that option.

@@ -44,6 +44,12 @@ test "an 'up to' piece isn't spent while others will do" {
   expect outcome(rectangle(side, side) + "piece bar x<=1\n###\npiece domino\n##", 1000) is :found(_)
 }
 
+test "a supply that's smaller than the board ends the search before it starts" {
+  (copies, is_short) = each((2, true), (3, false), (Int.max_value(), false))
+  text = rectangle(1, 9) + "piece bar x1\n###\npiece domino x<={copies}\n##"
+  expect outcome(text, 0) == if is_short { :exhausted } else { :out_of_steps }
+}
+
 test "the bound is the number of pieces that may be laid" {
   strip = rectangle(1, 6) + "piece domino\n##"
   expect outcome(strip, max_steps: 3) is :found(_)

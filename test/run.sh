@@ -64,6 +64,12 @@ check 0 'would total at most 0.' large
 check 0 'would total at most 0.' large
 { echo board; rows 300 300; printf 'piece domino x45001\n##\npiece dot\n#\n'; } > large
 check 0 'would total at most 45001 × -2 = -90002.' large
+{ echo board; rows 300 300; printf 'piece domino x<=44999\n##\n'; } > large
+check 0 'would total at most 44999 × 2 = 89998.' large
+{ echo board; rows 300 300; printf 'piece domino x<=45000\n##\n'; } > large
+check 0 'domino: 45,000 copies' large
+{ echo board; rows 101 101; printf 'piece O\n##\n##\npiece dot x<=200\n#\n'; } > large
+check 0 'dot (up to 200, may be turned and flipped) covers at most' large
 
 # The estimate for a long strip settles too slowly, so this uses all of the hunt's work.
 { echo board; rows 100000 1; printf 'piece domino\n##\n'; } > large
