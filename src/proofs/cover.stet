@@ -110,11 +110,12 @@ proof fn one_more_piece(numbering: Numbering, piles: [Pile], piece: Int) {
   if piles.size > 0 { one_more_piece(numbering, piles[..piles.size - 1], piece) }
 }
 
-// The limits can be added up a piece at a time, since the counts are known.
+// The limits can be added up a piece at a time, since the counts are known. Unused copies of an
+// "up to" piece can only lower the sum.
 proof fn limits_by_piece(puzzle: Puzzle, numbering: Numbering, cover: Cover, pieces: Int) {
   require is_proof(puzzle, numbering), is_cover(puzzle, cover), 0 <= pieces <= puzzle.pieces.size
   claim limits_below(numbering, cover.piles, pieces)
-    == cover.depth.value() * counted_shares(puzzle, numbering, pieces)
+    <= cover.depth.value() * counted_shares(puzzle, numbering, pieces)
 
   if pieces > 0 {
     limits_by_piece(puzzle, numbering, cover, pieces - 1)

@@ -69,10 +69,13 @@ proof fn one_more_piece(numbering: Numbering, tiles: [Placement], piece: Int) {
   if tiles.size > 0 { one_more_piece(numbering, tiles[..tiles.size - 1], piece) }
 }
 
-// The tiles' shares can be added up a piece at a time, since the counts are known.
+// The tiles' shares can be added up a piece at a time, since the counts are known. Unused copies
+// of an "up to" piece can only lower the sum, and only in an "at most" proof.
 proof fn shares_by_piece(puzzle: Puzzle, numbering: Numbering, tiles: [Placement], pieces: Int) {
   require is_proof(puzzle, numbering), is_tiling(puzzle, tiles), 0 <= pieces <= puzzle.pieces.size
-  claim shares_below(numbering, tiles, pieces) == counted_shares(puzzle, numbering, pieces)
+  claim shares_below(numbering, tiles, pieces) <= counted_shares(puzzle, numbering, pieces)
+  claim numbering.kind is :at_most
+    or shares_below(numbering, tiles, pieces) == counted_shares(puzzle, numbering, pieces)
 
   if pieces > 0 {
     shares_by_piece(puzzle, numbering, tiles, pieces - 1)
