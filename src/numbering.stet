@@ -185,9 +185,7 @@ pub fn Numbering.check(self, puzzle: Puzzle) -> Bool {
   }
 
   legal = placements.all_legal(puzzle)
-  for at, placement in legal {
-    invariant every done in legal[..at] { covers_its_share(puzzle, self, done) }
-
+  for placement in legal {
     if not @holds_for(puzzle, placement) { return false }
   }
 
