@@ -1,7 +1,7 @@
 # Notes
 
 ## Open questions
-None.
+- Should a proof be allowed to go through an "up to" piece's counts one by one? L tetrominoes with up to one single square on 5 by 6 total 0 or 1 modulo 4, and the board totals 2. That would be a new kind of answer, so for now the answer is "unknown", though each count has a proof when it's run alone.
 
 ## Rules that must always hold
 1. If I'm told that my board can't be tiled, it really can't, whichever kind of proof I'm shown.

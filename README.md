@@ -44,11 +44,34 @@ So the pieces of any tiling would total at most 0.
 But the board totals 3.
 ```
 
-A piece with no count covers at most 0. A counted piece's limit is the most that it covers anywhere, which may be negative. The board totals more than the counts times their limits, and the difference is its *lead*. Such a proof is only given where there's no other, and the search found no tiling.
+A piece with no count covers at most 0. A counted piece's limit is the most that it covers anywhere, which may be negative if its count is exact. The board totals more than the counts times their limits, and the difference is its *lead*. Such a proof is only given where there's no other, and the search found no tiling.
 
 - **On up to 150 squares,** it's always found if there is one. You get the numbering whose numbers, added up without their signs and divided by the lead, come to the least. If that has a number beyond 20, either side of zero, you get one with smaller numbers instead, if any is found. On a rectangle up to 10 by 10 with one tromino, tetromino or pentomino, no number goes beyond 50, and the answer takes under a second. Many pieces take longer, up to 20 seconds for the 108 heptominoes with counts.
 - **On a larger board,** the hunt looks for any numbering with small numbers, and may miss one. It gives up after a fixed amount of work, which is the same on every run and adds no more than about ten seconds. "Unknown" then says that it gave up. S tetrominoes on 20 by 20 are proved at once, and on 1,000 by 1,000 the hunt adds five seconds. On a board much larger than that, it gives up without starting.
-- **Counted pieces that are larger than the board** get a proof on a board of any size. Checking and printing it take about five seconds for each million squares.
+- **Exactly counted pieces that are larger than the board** get a proof on a board of any size, and so does a whole supply that's smaller than it. Checking and printing it take about five seconds for each million squares.
+
+## "Up to" so many copies
+
+    ./wont-tile examples/up-to.txt
+
+```text
+Impossible. Number the squares like this:
+
+   1  1  1  1  1
+   0 -2  0 -2  0
+   1  1  1  1  1
+
+Wherever a piece lies, add up the numbers under it:
+  O (any number, may be turned and flipped) covers at most 0 in all 8 placements.
+  dot (up to 3, may be turned and flipped) covers at most 1 in all 15 placements.
+
+So the pieces of any tiling would total at most 3 × 1 = 3.
+But the board totals 6.
+```
+
+A tiling may use any number of such a piece, from none to its count, and the key says how many it used. An unused copy covers 0. So in an "at most" proof the piece's limit is never below 0, and in any other proof it covers 0, as a piece with no count does.
+
+One numbering has to rule out every count at once. So the answer may be unknown even though each count has a proof of its own, as with L tetrominoes and up to one single square on 5 by 6.
 
 ## Drawing a puzzle
 
@@ -72,6 +95,7 @@ piece domino
 | Option | Meaning |
 |-|-|
 | `x2` | Exactly two copies are used. In a proof, such a piece may cover a fixed number other than zero, or have one as its limit. |
+| `x<=2` | Up to two copies are used, and none is fine. It's written without spaces, and a piece takes one count at most. |
 | `no-flips` | It may be turned, but not flipped. |
 | `fixed` | It may only slide. |
 
@@ -84,14 +108,14 @@ piece domino
 
 It exits with 0 for a proof or a tiling, 1 for unknown, 2 for bad input, and 3 if the output couldn't be written. A closed pipe, as with `| head`, gives 141.
 
-Most hand-drawn puzzles take well under a second, and a 1,000 by 1,000 chessboard takes five to ten seconds. `--steps` doesn't bound the solver. A large, scattered piece can keep it busy for four minutes or more on a 40 by 40 board, and the 369 octominoes take it a minute. Steps are slower with many pieces, so the default search takes half a minute with the 108 heptominoes.
+Most hand-drawn puzzles take well under a second, and a 1,000 by 1,000 chessboard takes five to ten seconds. `--steps` doesn't bound the solver. A large, scattered piece can keep it busy for four minutes or more on a 40 by 40 board, and the 369 octominoes take it a minute. Steps are slower with many pieces, so the default search takes half a minute with the 108 heptominoes. On a huge board, they're also slow whenever the last copy of a counted piece is laid. Square tetrominoes with `x5` or `x<=5` single squares take minutes on 301 by 301, where `--steps 0` gets the proof in a second.
 
 ## What's proved
 
-- A numbering of any kind that passes the check holds for every legal placement, including the allowed turns and flips, and then no tiling exists.
+- A numbering of any kind that passes the check holds for every legal placement, including the allowed turns and flips, and then no tiling exists, however few copies of an "up to" piece are used.
 - Under an "at most" numbering that passes the check, no legal placement covers more than its piece's limit, and the board totals more than the counts times their limits. Printing the limits is only tested.
-- If the board can be covered evenly with fractions of pieces, in the counts that were given, then no "at most" numbering exists.
-- A tiling that passes the check covers each square exactly once, with legal placements, and has the right number of each counted piece.
+- If the board can be covered evenly with fractions of pieces, meeting each exact count and staying within each "up to" count, then no "at most" numbering exists.
+- A tiling that passes the check covers each square exactly once, with legal placements, and has the right number of each exactly counted piece. It never has more of an "up to" piece than its count.
 - No check says no to an answer that meets its definition.
 - The list of placements has every set of squares that a piece can legally cover, exactly once for that piece, and nothing else. Counting and printing that list are only tested.
 - The report is only ever given a numbering or a tiling that's right for its puzzle. It begins with "Impossible." for a numbering, "Possible." for a tiling, and "Unknown." for neither. The rest of its text is only tested.
@@ -111,8 +135,9 @@ That no "at most" numbering is missed on up to 150 squares is checked on every r
 - Printing the answer. The tests read back a proof with its working, a tiling with its key, and the list of placements with its sums, and check them against a separate model of the rules.
 - That a numbering is found whenever there's one in the arithmetic that's tried. Each modulus has a puzzle that needs it. The solver is compared with plain elimination in every modulus, with a very large prime standing for fractions, and with trying all values in five small moduli.
 - Which numbering is printed when there are several. An "at most" one is compared with all those whose numbers add up to 4 or less without their signs, on small puzzles.
-- That an "at most" numbering has no common factor, that each counted piece reaches its limit, and that the numbers stay within 50 on every one of the rectangles above.
+- That an "at most" numbering has no common factor, that each counted piece reaches its limit unless that's an "up to" piece's 0, and that the numbers stay within 50 on every one of the rectangles above.
 - That the hunt comes to an answer on up to 150 squares, what it finds on larger boards, and that it gives up when its work is spent. Its times were measured by hand.
 - That the search keeps to its bound, and finds a tiling if there's one and it has enough steps. This is compared with trying everything, and tried on boards that were cut into their pieces.
 - That a step of the search stays quick on a huge board, and that a square that no piece reaches is found quickly.
 - The options and the exit codes.
+- That a puzzle with no "up to" count gets the answer that it got before there were such counts. The earlier tests still hold, and the two builds' answers and times were compared by hand.

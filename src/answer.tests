@@ -13,6 +13,12 @@ test "with no proof and no tiling, the answer is unknown" {
   expect answer_to(rectangle(3, 5) + "piece U\n#.#\n###") is :unknown(:exhausted, :not_found)
 }
 
+test "one numbering has to rule out every count of an 'up to' piece" {
+  text = rectangle(5, 6) + "piece L\n###\n#\n"
+  expect answer_to(text + each("", "piece dot x1\n#")) is :impossible(_)
+  expect answer_to(text + "piece dot x<=1\n#") is :unknown(_, :not_found)
+}
+
 test "an 'at most' proof is given however the search ended" {
   expect answer_to(rectangle(3, 3) + "piece L\n##\n#", max_steps: each(0, 1, 1000))
     is :impossible(Numbering { kind: :at_most, .. })

@@ -31,6 +31,7 @@ check 0 'But the board totals 2.' "$examples/chessboard.txt"
 check 0 'But the board totals 300, which is 4 modulo 8.' "$examples/ten-by-ten.txt"
 check 0 'But the board totals 10, which is 0 modulo 2.' "$examples/tetrominoes.txt"
 check 0 'L (any number, may be turned and flipped) covers at most 0' "$examples/corners.txt"
+check 0 'would total at most 3 × 1 = 3.' "$examples/up-to.txt"
 check 0 'Possible.' "$examples/pentominoes.txt"
 
 # Prints $2 rows of $1 squares.
