@@ -112,22 +112,28 @@ Most hand-drawn puzzles take well under a second, and a 1,000 by 1,000 chessboar
 
 ## What's proved
 
-- A numbering of any kind that passes the check holds for every legal placement, including the allowed turns and flips, and then no tiling exists, however few copies of an "up to" piece are used.
-- Under an "at most" numbering that passes the check, no legal placement covers more than its piece's limit, and the board totals more than the counts times their limits. Printing the limits is only tested.
-- If the board can be covered evenly with fractions of pieces, meeting each exact count and staying within each "up to" count, then no "at most" numbering exists.
-- A tiling that passes the check covers each square exactly once, with legal placements, and has the right number of each exactly counted piece. It never has more of an "up to" piece than its count.
-- No check says no to an answer that meets its definition.
-- The list of placements has every set of squares that a piece can legally cover, exactly once for that piece, and nothing else. Counting and printing that list are only tested.
-- The report is only ever given a numbering or a tiling that's right for its puzzle. It begins with "Impossible." for a numbering, "Possible." for a tiling, and "Unknown." for neither. The rest of its text is only tested.
-- The marks that are chosen for a tiling's pieces are all different. Drawing them is only tested.
+Every numbering and tiling goes through a check before it's printed, and the checks are proved:
 
-A legal placement is defined in src/placements.stet, a tiling in src/tiling.stet, a proof in src/numbering.stet, and an even cover in src/cover.stet. The proofs start from the puzzle as it was read. They don't say that an answer is found, or that the program finishes without a panic.
+- If a numbering passes, the board can't be tiled, however few copies of an "up to" piece are used. The numbering holds for every legal placement, with every turn and flip that you allowed.
+- If an "at most" numbering passes, no legal placement covers more than its piece's limit, and the board totals more than the counts times their limits.
+- If a tiling passes, it covers each square exactly once, with your pieces moved only as you allowed. It meets each exact count, and stays within each "up to" count.
+- A numbering or a tiling that's right always passes.
+
+These are proved too:
+
+- The answer begins with "Impossible." only for a numbering that's right, with "Possible." only for a tiling that's right, and otherwise with "Unknown."
+- The list of placements has each set of squares that a piece can legally cover, once for that piece, and nothing else.
+- No two of the puzzle's pieces get the same mark in a tiling.
+
+The proofs start from the puzzle as it was read, and stop at the answer's first word. Reading your file is only tested, and so is printing the rest: the numbers, limits, drawings and lists. The proofs don't say that an answer is found, or that the program finishes without crashing.
+
+A legal placement is defined in src/placements.stet, a tiling in src/tiling.stet, and a numbering in src/numbering.stet.
 
 ## What's checked on every run
 
 The solver, the search and the hunt aren't proved. Whatever they propose goes through the checks above, and a wrong proposal would stop the program before it printed anything.
 
-That no "at most" numbering is missed on up to 150 squares is checked on every run too. There it's proved that the answer is only "unknown" once an even cover has passed its check, so that no such numbering exists.
+That no "at most" numbering is missed on up to 150 squares is checked on every run too. Before it says "Unknown" there, the program has to cover the board evenly with fractions of pieces, keeping to your counts. It checks that cover, and it's proved that one that passes rules out every "at most" numbering (src/cover.stet).
 
 ## What's only tested
 
@@ -138,6 +144,6 @@ That no "at most" numbering is missed on up to 150 squares is checked on every r
 - That an "at most" numbering has no common factor, that each counted piece reaches its limit unless that's an "up to" piece's 0, and that the numbers stay within 50 on every one of the rectangles above.
 - That the hunt comes to an answer on up to 150 squares, what it finds on larger boards, and that it gives up when its work is spent. Its times were measured by hand.
 - That the search keeps to its bound, and finds a tiling if there's one and it has enough steps. This is compared with trying everything, and tried on boards that were cut into their pieces.
-- That a step of the search stays quick on a huge board, and that a square that no piece reaches is found quickly.
+- That a step of the search stays quick on a huge board, unless it lays a counted piece's last copy, and that a square that no piece reaches is found quickly.
 - The options and the exit codes.
 - That a puzzle with no "up to" count gets the answer that it got before there were such counts. The earlier tests still hold, and the two builds' answers and times were compared by hand.
