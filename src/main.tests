@@ -196,6 +196,56 @@ test "counted pieces that are larger than the board get an 'at most' proof" with
   })
 }
 
+test "a supply that's too small is shown by counting squares" with scenarios {
+  input = rectangle(8, 8) + "\npiece T x<=15\n###\n.#.\n"
+  with_tool(() => {
+    expect run_command("", input: input) == CommandResult {
+      stdout: """
+        Impossible. Number the squares like this:
+
+          1 1 1 1 1 1 1 1
+          1 1 1 1 1 1 1 1
+          1 1 1 1 1 1 1 1
+          1 1 1 1 1 1 1 1
+          1 1 1 1 1 1 1 1
+          1 1 1 1 1 1 1 1
+          1 1 1 1 1 1 1 1
+          1 1 1 1 1 1 1 1
+
+        Wherever a piece lies, add up the numbers under it:
+          T (up to 15, may be turned and flipped) covers at most 4 in all 168 placements.
+
+        So the pieces of any tiling would total at most 15 × 4 = 60.
+        But the board totals 64.
+
+        """,
+    }
+  })
+}
+
+test "exact counts that are too large are shown by counting squares" with scenarios {
+  input = rectangle(3, 4) + "\npiece O x4\n##\n##\n\npiece dot\n#\n"
+  with_tool(() => {
+    expect run_command("", input: input) == CommandResult {
+      stdout: """
+        Impossible. Number the squares like this:
+
+          -1 -1 -1 -1
+          -1 -1 -1 -1
+          -1 -1 -1 -1
+
+        Wherever a piece lies, add up the numbers under it:
+          O (exactly 4, may be turned and flipped) covers at most -4 in all 6 placements.
+          dot (any number, may be turned and flipped) covers at most 0 in all 12 placements.
+
+        So the pieces of any tiling would total at most 4 × -4 = -16.
+        But the board totals -12.
+
+        """,
+    }
+  })
+}
+
 test "a counted piece's limit is for the moves that it's allowed" with scenarios {
   input = "board\n####\n##.#\n##.#\n\npiece domino\n##\n\npiece upright x4 fixed\n#\n#\n"
   with_tool(() => {
