@@ -30,6 +30,23 @@ test "an 'at most' proof never displaces another" (small: SmallPuzzle) {
   expect solve(puzzle, 1000) == :impossible(found)
 }
 
+test "an 'at most' proof just counts squares whenever that would do" (small: SmallPuzzle) {
+  // The same pieces are tried on the small board, and on either side of 150 squares.
+  board = each("", rectangle(10, 15), rectangle(9, 17))
+  scale = each(1, 30)
+  var puzzle = small.puzzle()
+  if not board.is_empty() { puzzle.board = reader.read(board + "piece dot\n#").board }
+  for edit piece in puzzle.pieces {
+    if piece.supply is :exactly(copies) { piece.supply = :exactly(scale * copies) }
+  }
+
+  number = model.number_by_area(puzzle) else return
+  :impossible(found) = solve(puzzle, 0) else panic("there's a proof")
+  if found.kind is :at_most {
+    expect found.weights.values().all(weight => weight.to_int() == number)
+  }
+}
+
 test "the answer agrees with trying everything" (small: SmallPuzzle) {
   can_tile = model.can_tile(small.puzzle())
   match answer_to(small.text(), max_steps: 1_000_000) {

@@ -109,6 +109,18 @@ pub fn may_use(piece: Piece, used: Int) -> Bool {
   used >= required(piece)
 }
 
+// Returns the number that every square gets if counting squares is an "at most" proof.
+pub fn number_by_area(puzzle: Puzzle) -> Int? {
+  var least = 0, most = 0
+  for piece in puzzle.pieces {
+    least += required(piece) * piece.shape.size
+    copies = if piece.supply is :exactly(count) | :up_to(count) { count } else { puzzle.board.size }
+    most += copies * piece.shape.size
+  }
+
+  if most < puzzle.board.size { 1 } else if least > puzzle.board.size { -1 } else { none }
+}
+
 fn pictures(piece: Piece) -> List<List<Square>> {
   var found: List<List<Square>> = [piece.shape]
   if piece.moves == :fixed { return found }
