@@ -13,7 +13,7 @@
 7. In an "at most" proof, no legal placement, with every turn and flip that I allowed, covers more than its piece's printed limit, and the board totals more than the pieces could.
 8. If my board has at most 150 squares and an "at most" numbering exists, I get a proof.
 9. A printed tiling never uses more copies of a piece than I have.
-10. A puzzle with no "up to" count gets the same answer as it did before there were such counts, word for word, and no slower.
+10. A puzzle that's proved or tiled within ten seconds still is after a change, and about as quickly.
 
 ## Other rules
 - `x3` means exactly three copies, `x<=3` means none to three, and no count means any number. A piece takes one count at most.
@@ -23,14 +23,13 @@
 - A search that runs out of possibilities isn't a proof. Without a numbering the answer is "unknown", and the text adds that the search finished.
 - An "at most" numbering has whole numbers with no common factor, and no modulus. A piece with no count covers at most 0. A counted piece's limit is the most that any of its placements covers, but an "up to" piece's is never below 0, which is what an unused copy covers. The board's *lead* is how much more it totals than the counts times their limits.
 - An "at most" proof is only given where there's no other numbering and the search found no tiling, whatever `--steps` is.
-- On up to 150 squares, the "at most" numbering is the one whose numbers, added up without their signs and divided by the lead, come to the least. A tie goes the same way on every run.
+- An "at most" proof numbers every square 1 if the whole supply is smaller than the board, and -1 if the exactly counted pieces alone are larger, on a board of any size. "Up to" pieces may be larger than the board.
+- Otherwise, on up to 150 squares, the "at most" numbering is the one whose numbers, added up without their signs and divided by the lead, come to the least. A tie goes the same way on every run.
 - If that one has a number beyond 20, either side of zero, one with smaller numbers is tried for and printed instead. On a rectangle up to 10 by 10 with one tromino, tetromino or pentomino, no number goes beyond 50.
 - On a larger board, any "at most" numbering will do, the smaller the better. The hunt may give up, after an amount of work that's the same on every run, and adds no more than about ten seconds. "Unknown" says whether it gave up.
-- Exactly counted pieces that are larger than the board always get a proof, which is an "at most" one if there's no other. "Up to" pieces may be larger than the board.
-- A supply that's smaller than the board, with every copy used, always gets a proof too.
 - A proof that counts squares comes first, then one in which every piece covers zero, and only then one that relies on the exact counts. One that relies on an "up to" count is always an "at most" proof, even if it only counts squares.
 - Between an exact numbering and the one with the smallest modulus, the one with fewer different numbers is printed. A tie goes to the exact one.
-- A proof that counts squares numbers each of them 1. Any other exact numbering's sign is chosen so that the board totals more than the pieces.
+- An exact or modular proof that counts squares numbers each of them 1. Any other exact numbering's sign is chosen so that the board totals more than the pieces.
 - Two placements of a piece that cover the same squares are counted and listed as one.
 - Rows and columns are counted from the board's topmost and leftmost squares, whatever margin it was drawn with.
 - A line ends with LF or CR LF. Any other line break inside a line, such as a lone carriage return, a form feed or U+2028, is a mistake, even in a comment.

@@ -46,9 +46,9 @@ But the board totals 3.
 
 A piece with no count covers at most 0. A counted piece's limit is the most that it covers anywhere, which may be negative if its count is exact. The board totals more than the counts times their limits, and the difference is its *lead*. Such a proof is only given where there's no other, and the search found no tiling.
 
-- **On up to 150 squares,** it's always found if there is one. You get the numbering whose numbers, added up without their signs and divided by the lead, come to the least. If that has a number beyond 20, either side of zero, you get one with smaller numbers instead, if any is found. On a rectangle up to 10 by 10 with one tromino, tetromino or pentomino, no number goes beyond 50, and the answer takes under a second. Many pieces take longer, up to 20 seconds for the 108 heptominoes with counts.
+- **If counting squares will do,** on a board of any size, every square gets 1 where the whole supply is smaller than the board, and -1 where the exactly counted pieces alone are larger.
+- **Otherwise, on up to 150 squares,** it's always found if there is one. You get the numbering whose numbers, added up without their signs and divided by the lead, come to the least. If that has a number beyond 20, either side of zero, you get one with smaller numbers instead, if any is found. On a rectangle up to 10 by 10 with one tromino, tetromino or pentomino, no number goes beyond 50, and the answer takes under a second. Many pieces take longer, up to 20 seconds for the 108 heptominoes with counts.
 - **On a larger board,** the hunt looks for any numbering with small numbers, and may miss one. It gives up after a fixed amount of work, which is the same on every run and adds no more than about ten seconds. "Unknown" then says that it gave up. S tetrominoes on 20 by 20 are proved at once, and on 1,000 by 1,000 the hunt adds five seconds. On a board much larger than that, it gives up without starting.
-- **Exactly counted pieces that are larger than the board** get a proof on a board of any size, and so does a whole supply that's smaller than it. Checking and printing it take about five seconds for each million squares.
 
 ## "Up to" so many copies
 
@@ -140,10 +140,9 @@ That no "at most" numbering is missed on up to 150 squares is checked on every r
 - Reading the drawings, and refusing a mistake. Generated puzzles are written out in several layouts and read back.
 - Printing the answer. The tests read back a proof with its working, a tiling with its key, and the list of placements with its sums, and check them against a separate model of the rules.
 - That a numbering is found whenever there's one in the arithmetic that's tried. Each modulus has a puzzle that needs it. The solver is compared with plain elimination in every modulus, with a very large prime standing for fractions, and with trying all values in five small moduli.
-- Which numbering is printed when there are several. An "at most" one is compared with all those whose numbers add up to 4 or less without their signs, on small puzzles.
+- Which numbering is printed when there are several. An "at most" one counts squares where it can, and is otherwise compared with all those whose numbers add up to 4 or less without their signs, on small puzzles.
 - That an "at most" numbering has no common factor, that each counted piece reaches its limit unless that's an "up to" piece's 0, and that the numbers stay within 50 on every one of the rectangles above.
 - That the hunt comes to an answer on up to 150 squares, what it finds on larger boards, and that it gives up when its work is spent. Its times were measured by hand.
 - That the search keeps to its bound, and finds a tiling if there's one and it has enough steps. This is compared with trying everything, and tried on boards that were cut into their pieces.
 - That a step of the search stays quick on a huge board, unless it lays a counted piece's last copy, and that a square that no piece reaches is found quickly.
 - The options and the exit codes.
-- That a puzzle with no "up to" count gets the answer that it got before there were such counts. The earlier tests still hold, and the two builds' answers and times were compared by hand.

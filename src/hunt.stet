@@ -30,6 +30,7 @@ const work_for_smaller = 1_000_000_000
 pub fn find_numbering(puzzle: Puzzle, placements: [Placement]) -> Outcome {
   claim if puzzle.board.size <= small_board { result is :found(_) | :ruled_out(_) }
 
+  if by_area(puzzle, placements) is some(numbering) { return :found(numbering) }
   if puzzle.board.size > small_board { return on_large_board(puzzle, placements, Budget(max_work)) }
   counted = weighing.counted_pieces(puzzle)
   system = weighing.equations_for(puzzle, placements, counted)
@@ -44,7 +45,6 @@ pub fn find_numbering(puzzle: Puzzle, placements: [Placement]) -> Outcome {
 
 fn made_smaller(puzzle: Puzzle, placements: [Placement], take plainest: Numbering) -> Numbering {
   if largest_number(plainest).compare(Integer.from_int(easy_number)) <= 0 { return plainest }
-  if by_area(puzzle, placements) is some(numbering) { return numbering }
   :found(rounded) = by_rounding(puzzle, placements, Budget(work_for_smaller)) else return plainest
   if largest_number(rounded).compare(largest_number(plainest)) < 0 { rounded } else { plainest }
 }
@@ -59,8 +59,6 @@ fn largest_number(numbering: Numbering) -> Integer {
 }
 
 fn on_large_board(puzzle: Puzzle, placements: [Placement], take budget: Budget) -> Outcome {
-  if by_area(puzzle, placements) is some(numbering) { return :found(numbering) }
-
   // Setting up, and checking and printing a proof, all go through each piece in up to eight poses
   // on every square. On a huge board, that alone would take too long.
   for piece in puzzle.pieces {

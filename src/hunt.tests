@@ -20,6 +20,11 @@ fn compare_with_trying_all(puzzle: Puzzle) {
   if model.has_stranded_piece(puzzle) { return }
   found = weights_for(puzzle)
   if found is some(weights) { expect not model.can_tile(puzzle) and size_of(weights) > 0 }
+  if model.number_by_area(puzzle) is some(number) {
+    expect found == List.filled(puzzle.board.size, number)
+    return
+  }
+
   for other in model.numberings_up_to(puzzle.board.size, total: 4) {
     lead = model.lead(puzzle, ways, other) else continue
     if lead <= 0 { continue }
@@ -41,13 +46,15 @@ test "two squares that need the same partner are singled out" {
 
 test "counts may be as large as an Int" {
   pieces = "piece a x{Int.max_value()}\n##\npiece b x{Int.max_value() - 1}\n##\npiece dot\n#"
-  expect weights_for(reader.read(rectangle(1, 3) + pieces)) == [0, -1, 0]
+  expect weights_for(reader.read(rectangle(1, 3) + pieces)) == [-1, -1, -1]
 }
 
 test "an 'up to' count may be as large as an Int, and its limit is never negative" {
-  puzzle =
-    reader.read(rectangle(1, 3) + "piece a x2\n##\npiece b x<={Int.max_value()}\n###\npiece dot\n#")
-  expect weights_for(puzzle) == [0, -1, 0]
+  // On the second board, the dominoes' area is no reason.
+  (board, weights): (Str, List<Int>) = each(("###", [-1, -1, -1]), ("###.#", [0, -1, 0, 0]))
+  pieces = "piece a x2\n##\npiece b x<={Int.max_value()}\n###\npiece dot\n#"
+  puzzle = reader.read("board\n{board}\n{pieces}")
+  expect weights_for(puzzle) == weights
   expect find(puzzle) is :found(numbering) and numbering.shares[1].is_zero()
 }
 
@@ -103,14 +110,16 @@ test "the hunt is exact on 150 squares, and an estimate on 151" {
 test "too many counted squares are proved on any board, with no work to spend" {
   puzzle =
     reader.read(rectangle(20, 20) + "piece a x{each(201, Int.max_value())}\n##\npiece dot\n#")
-  expect on_large_board(puzzle, placements.distinct(puzzle), Budget(0)) is :found(numbering)
+  expect by_area(puzzle, placements.distinct(puzzle)) is some(numbering)
     and numbering.check(puzzle)
+    and find(puzzle) == :found(numbering)
 }
 
 test "a supply that's too small is proved on any board, with no work to spend" {
   puzzle = reader.read(rectangle(20, 20) + "piece a x<=199\n##\npiece dot x1\n#")
-  expect on_large_board(puzzle, placements.distinct(puzzle), Budget(0)) is :found(numbering)
+  expect by_area(puzzle, placements.distinct(puzzle)) is some(numbering)
     and numbering.check(puzzle)
+    and find(puzzle) == :found(numbering)
 }
 
 test "with too little work the hunt gives up, and never says that there's nothing" {
@@ -158,7 +167,6 @@ fn after_making_smaller(pieces: Str, plainest: [Int]) -> List<Int?> {
 test "20 is the last number that's kept, either side of zero" {
   expect after_making_smaller("piece a\n##", [20, -20, 1]) == [20, -20, 1]
   expect after_making_smaller("piece a\n##", [20, -21, 2]) == [1, -1, 1]
-  expect after_making_smaller("piece a x2\n##\npiece dot\n#", [-1, -21, 0]) == [-1, -1, -1]
 }
 
 const small_pieces: List<Text> =

@@ -152,21 +152,21 @@ test "an 'at most' proof lists each placement's own sum" with scenarios {
       stdout: """
         Impossible. Number the squares like this:
 
-           0 -1  0
+          -1 -1 -1
 
         Wherever a piece lies, add up the numbers under it:
-          domino (exactly 2, may be turned and flipped) covers at most -1 in all 2 placements.
+          domino (exactly 2, may be turned and flipped) covers at most -2 in all 2 placements.
           dot (any number, may be turned and flipped) covers at most 0 in all 3 placements.
 
-        So the pieces of any tiling would total at most 2 × -1 = -2.
-        But the board totals -1.
+        So the pieces of any tiling would total at most 2 × -2 = -4.
+        But the board totals -3.
 
         Every placement, as (row,column) from 1 at the top left:
-          domino (1,1) (1,2): 0 + -1 = -1
-          domino (1,2) (1,3): -1 + 0 = -1
-          dot (1,1): 0 = 0
+          domino (1,1) (1,2): -1 + -1 = -2
+          domino (1,2) (1,3): -1 + -1 = -2
+          dot (1,1): -1 = -1
           dot (1,2): -1 = -1
-          dot (1,3): 0 = 0
+          dot (1,3): -1 = -1
 
         """,
     }
