@@ -1,6 +1,6 @@
 // These tests run the real main on a simulated machine.
 import server/scenarios { CommandResult, run_command, start_command, write_file }
-import ./model { rectangle }
+import ./model { rectangle, tetrominoes }
 
 const strip = "board\n###\npiece domino\n##\n"
 
@@ -438,6 +438,94 @@ test "an 'up to' piece's placements are listed with their sums" with scenarios {
   })
 }
 
+test "a proof may rely on 'up to' counts if every copy is needed" with scenarios {
+  input = rectangle(4, 5) + tetrominoes.replace("x1", "x<=1")
+  with_tool(() => {
+    expect run_command("", input: input) == CommandResult {
+      stdout: """
+        Impossible. Number the squares like this:
+
+          0 1 0 1 0
+          1 0 1 0 1
+          0 1 0 1 0
+          1 0 1 0 1
+
+        Wherever a piece lies, add up the numbers under it modulo 2:
+          I (up to 1, may be turned and flipped) covers 0 in all 13 placements.
+          O (up to 1, may be turned and flipped) covers 0 in all 12 placements.
+          T (up to 1, may be turned and flipped) covers 1 in all 34 placements.
+          S (up to 1, may be turned and flipped) covers 0 in all 34 placements.
+          L (up to 1, may be turned and flipped) covers 0 in all 68 placements.
+
+        Every copy is needed, since the pieces and the board both have 20 squares.
+        So the pieces of any tiling would total 1 × 1 = 1 modulo 2.
+        But the board totals 10, which is 0 modulo 2.
+
+        """,
+    }
+  })
+}
+
+test "every copy may be needed with both kinds of count" with scenarios {
+  input = "board\n###.#.#\n"
+    + "#######\n".repeat(5)
+    + tetrominoes.replace("x1", "x<=2").replace("I x<=2", "I x2")
+  with_tool(() => {
+    expect run_command("", input: input) == CommandResult {
+      stdout: """
+        Impossible. Number the squares like this:
+
+          0 1 0   0   0
+          1 0 1 0 1 0 1
+          0 1 0 1 0 1 0
+          1 0 1 0 1 0 1
+          0 1 0 1 0 1 0
+          1 0 1 0 1 0 1
+
+        Wherever a piece lies, add up the numbers under it modulo 2:
+          I (exactly 2, may be turned and flipped) covers 0 in all 39 placements.
+          O (up to 2, may be turned and flipped) covers 0 in all 26 placements.
+          T (up to 2, may be turned and flipped) covers 1 in all 88 placements.
+          S (up to 2, may be turned and flipped) covers 0 in all 87 placements.
+          L (up to 2, may be turned and flipped) covers 0 in all 173 placements.
+
+        Every copy is needed, since the pieces and the board both have 40 squares.
+        So the pieces of any tiling would total 2 × 1 = 2, which is 0 modulo 2.
+        But the board totals 19, which is 1 modulo 2.
+
+        """,
+    }
+  })
+}
+
+test "a proof that needs only the exact counts doesn't say that every copy is needed"
+    with scenarios {
+  input = rectangle(4, 5) + tetrominoes.replace("x1", "x<=1").replace("T x<=1", "T x1")
+  with_tool(() => {
+    expect run_command("", input: input) == CommandResult {
+      stdout: """
+        Impossible. Number the squares like this:
+
+          0 1 0 1 0
+          1 0 1 0 1
+          0 1 0 1 0
+          1 0 1 0 1
+
+        Wherever a piece lies, add up the numbers under it modulo 2:
+          I (up to 1, may be turned and flipped) covers 0 in all 13 placements.
+          O (up to 1, may be turned and flipped) covers 0 in all 12 placements.
+          T (exactly 1, may be turned and flipped) covers 1 in all 34 placements.
+          S (up to 1, may be turned and flipped) covers 0 in all 34 placements.
+          L (up to 1, may be turned and flipped) covers 0 in all 68 placements.
+
+        So the pieces of any tiling would total 1 × 1 = 1 modulo 2.
+        But the board totals 10, which is 0 modulo 2.
+
+        """,
+    }
+  })
+}
+
 fn unknown(search: Str) -> CommandResult {
   CommandResult {
     exit_code: 1,
@@ -465,8 +553,13 @@ test "an unknown answer says how the search ended, and exits with 1" with scenar
 }
 
 test "an 'up to' count may leave the answer unknown" with scenarios {
+  input = each(
+    rectangle(3, 5) + "\npiece U x<=3\n#.#\n###\n",
+    rectangle(4, 5) + tetrominoes.replace("x1", "x<=1") + "\npiece dot x<=1\n#\n",
+    rectangle(5, 6) + "\npiece L\n###\n#..\n\npiece dot x<=1\n#\n",
+  )
   with_tool(() => {
-    expect run_command("", input: rectangle(3, 5) + "\npiece U x<=3\n#.#\n###\n") == unknown(
+    expect run_command("", input: input) == unknown(
       "The search ran out of things to try, but that's no reason that readers can check."
     )
   })
