@@ -1,6 +1,7 @@
 // Small generated puzzles, and a slow, obvious model of their rules that shares no code with the
 // program. The model turns and flips a piece as a picture, and slides it over the board.
-import ./puzzle { Moves, Piece, Puzzle, Square }
+import random
+import ./puzzle { Copies, Moves, Piece, Puzzle, Square, Supply }
 import ./reader
 
 pub type FewCopies = Int where 1 <= it <= 3
@@ -47,6 +48,22 @@ pub fn SmallPuzzle.text(self) -> Text {
 }
 
 pub fn SmallPuzzle.puzzle(self) -> Puzzle { reader.read(@text()) }
+
+// Draws three counted pieces, and a board that has as many squares as they do, or nearly.
+pub fn box_puzzle(seed: Int) -> Puzzle {
+  var rng = random.new(seed), text = ""
+  var squares = rng.choice([-1, 0, 0, 0, 1]) else panic("there's a choice")
+  drawings: List<Text> = ["##", "###", "##\n#", "####", "##\n##", "###\n.#", ".##\n##", "###\n#"]
+  for index, drawing in rng.sample(drawings, 3) {
+    copies = 1 + rng.below(2)
+    text.add("piece p{index} {if rng.chance(0.25) { "x" } else { "x<=" }}{copies}\n{drawing}\n")
+    squares += copies * drawing.count("#")
+  }
+
+  width = 3 + rng.below(3)
+  rows = ("#".repeat(width) + "\n").repeat(squares / width) + "#".repeat(squares % width)
+  reader.read(text + "board\n" + rows)
+}
 
 // A board that's cut into up to six pieces, so it can always be tiled. Each cell says whose it is.
 pub data CutPuzzle { cells: [[Owner?; 4]; 4], pieces: [CutPiece; 6], shares_initials: Bool }
@@ -107,6 +124,25 @@ pub fn required(piece: Piece) -> Int {
 pub fn may_use(piece: Piece, used: Int) -> Bool {
   if piece.supply is :exactly(copies) | :up_to(copies) and used > copies { return false }
   used >= required(piece)
+}
+
+pub fn needs_every_copy(puzzle: Puzzle) -> Bool {
+  var area = 0
+  for piece in puzzle.pieces {
+    :exactly(copies) | :up_to(copies) = piece.supply else return false
+    area += copies * piece.shape.size
+  }
+
+  area == puzzle.board.size
+}
+
+// Returns the puzzle with another supply in place of each "up to" count.
+pub fn replacing_up_to(take puzzle: Puzzle, supply: fn(Copies) -> Supply) -> Puzzle {
+  for edit piece in puzzle.pieces {
+    if piece.supply is :up_to(copies) { piece.supply = supply(copies) }
+  }
+
+  puzzle
 }
 
 // Returns the number that every square gets if counting squares is an "at most" proof.

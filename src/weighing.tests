@@ -219,13 +219,20 @@ test "squares are counted as 1 each, even if the pieces have more of them" {
   expect summary(rectangle(1, 4) + "piece domino x3\n##") == (0, "1")
 }
 
-test "an 'up to' count gets the numbering that no count would" (small: SmallPuzzle) {
-  puzzle = small.puzzle()
-  pieces = puzzle.pieces.map(piece => if piece.supply is :up_to(_) {
-    Piece { ..piece, supply: :unlimited }
-  } else {
-    piece
-  })
+// An "up to" count acts as no count, or failing that as an exact one if every copy is needed.
+fn expected_with_up_to(puzzle: Puzzle) -> Numbering? {
+  uncounted = find(model.replacing_up_to(puzzle, _ => :unlimited))
+  if uncounted is not none or not model.needs_every_copy(puzzle) { return uncounted }
+  find(model.replacing_up_to(puzzle, copies => :exactly(copies)))
+}
 
-  expect find(puzzle) == find(Puzzle { ..puzzle, pieces })
+test "an 'up to' count gets the numbering that no count would, or an exact one" (
+  small: SmallPuzzle,
+) {
+  expect find(small.puzzle()) == expected_with_up_to(small.puzzle())
+}
+
+test "a box of pieces relies on its 'up to' counts just when it has to and may" {
+  puzzle = model.box_puzzle(each(0..300))
+  expect find(puzzle) == expected_with_up_to(puzzle)
 }
