@@ -1,10 +1,10 @@
 # Notes
 
 ## Open questions
-- Should a proof be allowed to go through an "up to" piece's counts one by one? L tetrominoes with up to one single square on 5 by 6 total 0 or 1 modulo 4, and the board totals 2. That would be a new kind of answer, so for now the answer is "unknown", though each count has a proof when it's run alone.
+None.
 
 ## Rules that must always hold
-1. If I'm told that my board can't be tiled, it really can't, whichever kind of proof I'm shown.
+1. If I'm told that my board can't be tiled, it really can't, whichever kind of proof I'm shown, and however few copies of an "up to" piece are used.
 2. A printed numbering holds for every legal placement, with every turn and flip that I allowed.
 3. A printed tiling covers each square exactly once, with my pieces, moved only as I allowed and in the numbers that I gave.
 4. If neither a proof nor a tiling is found, I'm told that the answer is unknown.
@@ -18,6 +18,8 @@
 ## Other rules
 - `x3` means exactly three copies, `x<=3` means none to three, and no count means any number. A piece takes one count at most.
 - In an exact or modular numbering, only a piece with an exact count may cover a fixed number other than zero. An "up to" piece covers zero, since a tiling may leave copies out.
+- The exception is where every copy is needed: every piece has a count, and all the copies have exactly as many squares as the board. If there's no other exact or modular numbering, the puzzle gets the one that exact counts would. Just these proofs have the line "Every copy is needed".
+- A proof doesn't go through an "up to" piece's counts one by one.
 - The moduli are the primes up to 32 and their powers. A proof that just counts squares uses whatever modulus the pieces' sizes give.
 - The solver for exact and modular numberings has no bound.
 - A search that runs out of possibilities isn't a proof. Without a numbering the answer is "unknown", and the text adds that the search finished.
@@ -27,7 +29,7 @@
 - Otherwise, on up to 150 squares, the "at most" numbering is the one whose numbers, added up without their signs and divided by the lead, come to the least. A tie goes the same way on every run.
 - If that one has a number beyond 20, either side of zero, one with smaller numbers is tried for and printed instead. On a rectangle up to 10 by 10 with one tromino, tetromino or pentomino, no number goes beyond 50.
 - On a larger board, any "at most" numbering will do, the smaller the better. The hunt may give up, after an amount of work that's the same on every run, and adds no more than about ten seconds. "Unknown" says whether it gave up.
-- A proof that counts squares comes first, then one in which every piece covers zero, and only then one that relies on the exact counts. One that relies on an "up to" count is always an "at most" proof, even if it only counts squares.
+- A proof that counts squares comes first, then one in which every piece covers zero, then one that relies on the exact counts, and then one that needs every copy. Any other that relies on an "up to" count is an "at most" proof, even if it only counts squares.
 - Between an exact numbering and the one with the smallest modulus, the one with fewer different numbers is printed. A tie goes to the exact one.
 - An exact or modular proof that counts squares numbers each of them 1. Any other exact numbering's sign is chosen so that the board totals more than the pieces.
 - Two placements of a piece that cover the same squares are counted and listed as one.

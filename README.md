@@ -71,7 +71,13 @@ But the board totals 6.
 
 A tiling may use any number of such a piece, from none to its count, and the key says how many it used. An unused copy covers 0. So in an "at most" proof the piece's limit is never below 0, and in any other proof it covers 0, as a piece with no count does.
 
-One numbering has to rule out every count at once. So the answer may be unknown even though each count has a proof of its own, as with L tetrominoes and up to one single square on 5 by 6.
+But if every piece has a count, and all the copies have exactly as many squares as the board, none can be left out. Failing any other exact or modular numbering, you then get the one that exact counts would, with a line such as:
+
+```text
+Every copy is needed, since the pieces and the board both have 20 squares.
+```
+
+Otherwise, one numbering has to rule out every count at once. So the answer may be unknown even though each count has a proof of its own, as with L tetrominoes and up to one single square on 5 by 6.
 
 ## Drawing a puzzle
 
@@ -123,6 +129,7 @@ These are proved too:
 
 - The answer begins with "Impossible." only for a numbering that's right, with "Possible." only for a tiling that's right, and otherwise with "Unknown."
 - The list of placements has each set of squares that a piece can legally cover, once for that piece, and nothing else.
+- If every piece has a count, and all the copies have as many squares as the board, any tiling uses every copy. An exact or modular numbering relies on an "up to" count only then.
 - No two of the puzzle's pieces get the same mark in a tiling.
 
 The proofs start from the puzzle as it was read, and stop at the answer's first word. Reading your file is only tested, and so is printing the rest: the numbers, limits, drawings and lists. The proofs don't say that an answer is found, or that the program finishes without crashing.

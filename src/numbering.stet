@@ -4,6 +4,7 @@ part proofs/numbering
 import big { Integer }
 import ./placements { Placement, is_legal, squares_under }
 import ./puzzle { Puzzle, Square, Supply }
+import ./supply { count_for, has_none_to_spare, needs_every_copy, uses_every_copy }
 import ./tiling { all_covered, is_tiling }
 
 pub type Modulus = Int where it >= 2
@@ -32,24 +33,24 @@ pub spec fn sum_over(numbering: Numbering, squares: [Square]) -> Int {
 }
 
 // An unused copy covers zero. So an "up to" piece's count times its share can only be an upper
-// limit, and only if the share isn't negative.
-pub spec fn may_have_share(supply: Supply, kind: Kind, amount: Int) -> Bool {
+// limit, and only if the share isn't negative. Any other kind of numbering may give it a share only
+// if no copy can be left out.
+pub spec fn may_have_share(puzzle: Puzzle, supply: Supply, kind: Kind, amount: Int) -> Bool {
   match supply {
     :unlimited => amount == 0
     :exactly(_) => true
-    :up_to(_) => if kind is :at_most { amount >= 0 } else { amount == 0 }
+    :up_to(_) => if kind is :at_most {
+      amount >= 0
+    } else {
+      amount == 0 or has_none_to_spare(puzzle)
+    }
   }
 }
 
 // What the copies of the first `pieces` pieces add up to, leaving out those with no count.
 pub spec fn counted_shares(puzzle: Puzzle, numbering: Numbering, pieces: Int) -> Int {
   if pieces <= 0 { return 0 }
-  copies = if puzzle.pieces.get(pieces - 1)?.supply is some(:exactly(count) | :up_to(count)) {
-    count
-  } else {
-    0
-  }
-
+  copies = count_for(puzzle, pieces - 1)
   counted_shares(puzzle, numbering, pieces - 1) + copies * share(numbering, pieces - 1)
 }
 
@@ -73,7 +74,7 @@ pub spec fn is_proof(puzzle: Puzzle, numbering: Numbering) -> Bool {
   numbering.shares.size == puzzle.pieces.size
     and (every square in puzzle.board { numbering.weights.has(square) })
     and (every index, piece in puzzle.pieces {
-      may_have_share(piece.supply, numbering.kind, share(numbering, index))
+      may_have_share(puzzle, piece.supply, numbering.kind, share(numbering, index))
     })
     and (every placement: Placement {
       if is_legal(puzzle, placement) { covers_its_share(puzzle, numbering, placement) }
@@ -152,19 +153,33 @@ pub fn Numbering.excess(self, puzzle: Puzzle) -> Integer {
   @reduce(@sum(puzzle.board.keys()).sub(@pieces_total(puzzle)))
 }
 
+// Says whether the proof counts on a tiling to use all of some "up to" piece's copies.
+pub fn Numbering.relies_on_every_copy(self, puzzle: Puzzle) -> Bool {
+  require @shares.size == puzzle.pieces.size
+  claim if result and is_proof(puzzle, self) { has_none_to_spare(puzzle) }
+
+  if @kind is :at_most { return false }
+  for index, piece in puzzle.pieces {
+    if piece.supply is :up_to(_) and not @shares[index].is_zero() { return true }
+  }
+
+  false
+}
+
 fn Numbering.allows(self, excess: Integer) -> Bool {
   claim result == is_allowed(@kind, excess.value())
 
   if @kind is :at_most { excess.sign() <= 0 } else { @reduce(excess).is_zero() }
 }
 
-fn Numbering.accepts_share(self, supply: Supply, amount: Integer) -> Bool {
-  claim result == may_have_share(supply, @kind, amount.value())
+fn Numbering.accepts_share(self, puzzle: Puzzle, supply: Supply, amount: Integer) -> Bool {
+  claim result == may_have_share(puzzle, supply, @kind, amount.value())
 
   match supply {
     :exactly(_) => true
     :up_to(_) if @kind is :at_most => amount.sign() >= 0
-    :up_to(_) | :unlimited => amount.is_zero()
+    :up_to(_) => amount.is_zero() or needs_every_copy(puzzle)
+    :unlimited => amount.is_zero()
   }
 }
 
@@ -181,7 +196,7 @@ pub fn Numbering.check(self, puzzle: Puzzle) -> Bool {
   if @shares.size != puzzle.pieces.size { return false }
   if not puzzle.board.all(square => @weights.has(square)) { return false }
   for index, piece in puzzle.pieces {
-    if not @accepts_share(piece.supply, @shares[index]) { return false }
+    if not @accepts_share(puzzle, piece.supply, @shares[index]) { return false }
   }
 
   legal = placements.all_legal(puzzle)

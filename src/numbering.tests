@@ -86,3 +86,10 @@ test "an 'up to' piece's limit can't be negative, since its copies may be left o
   text = rectangle(1, 3) + "piece peg x<=4\n#\npiece dot\n#"
   expect not proves(text, [-1, -1, -1], [-1, 0], :at_most)
 }
+
+test "an 'up to' piece may cover a fixed number, but only if every copy is needed" {
+  (spare, is_needed) = each(("", true), ("piece dot\n#", false), ("piece long x<=1\n#####", false))
+  text = "board\n##.##\npiece bar x<=1\n###\npiece peg x<=1\n#\n" + spare
+  shares: List<Int> = if is_needed { [1, 0] } else { [1, 0, 0] }
+  expect proves(text, [0, 0, 0, 0], shares, each(Kind.exact, :modulo(2))) == is_needed
+}

@@ -38,8 +38,14 @@ fn explain_proof(puzzle: Puzzle, numbering: Numbering) -> Text {
     text.add("  {piece.name} ({rules(piece)}) {covers}.\n")
   }
 
+  text.add("\n")
+  if numbering.relies_on_every_copy(puzzle) {
+    squares = puzzle.board.size.with_noun("square", "squares")
+    text.add("Every copy is needed, since the pieces and the board both have {squares}.\n")
+  }
+
   board_total = numbering.sum(puzzle.board.keys())
-  text.add("\nSo the pieces of any tiling would total {at_most(numbering)}")
+  text.add("So the pieces of any tiling would total {at_most(numbering)}")
   text.add("{pieces_total(puzzle, numbering)}.\n")
   text + "But the board totals {with_remainder(numbering, board_total)}.\n"
 }

@@ -66,11 +66,15 @@ fn check_printed_proof(puzzle: Puzzle, text: Str) {
   expect grid.sum(row => row.words().count()) == puzzle.board.size
 
   at_most = if printed.is_at_most { "at most " } else { "" }
-  var pieces_total = 0, terms = List<Text>()
+  var pieces_total = 0, terms = List<Text>(), needs_every_copy = false
   for index, piece in puzzle.pieces {
     share = printed.shares[index]
     if piece.supply is :unlimited { expect share == 0 }
-    if piece.supply is :up_to(_) and not printed.is_at_most { expect share == 0 }
+    if piece.supply is :up_to(_) and not printed.is_at_most and share != 0 {
+      expect model.needs_every_copy(puzzle)
+      needs_every_copy = true
+    }
+
     if piece.supply is :exactly(copies) | :up_to(copies) and share != 0 {
       pieces_total += copies * share
       terms.push("{copies} × {share}")
@@ -92,6 +96,14 @@ fn check_printed_proof(puzzle: Puzzle, text: Str) {
         1 => " covers {at_most}{share} in its only placement."
         count => " covers {at_most}{share} in all {count.with_commas()} placements."
       }
+    )
+  }
+
+  expect text.contains("Every copy") == needs_every_copy
+  if needs_every_copy {
+    squares = "{puzzle.board.size} squares"
+    expect text.contains(
+      "\n\nEvery copy is needed, since the pieces and the board both have {squares}.\nSo the pieces"
     )
   }
 
@@ -217,6 +229,10 @@ fn check_printed(puzzle: Puzzle) {
 
 test "what's printed for a small puzzle stands up to checking" (small: SmallPuzzle) {
   check_printed(small.puzzle())
+}
+
+test "what's printed for a box of pieces stands up to checking" {
+  check_printed(model.box_puzzle(each(0..100)))
 }
 
 test "a board that was cut into its pieces gets a tiling that reads back" (cut: CutPuzzle) {

@@ -6,16 +6,23 @@ import ./modular { Modular }
 import ./numbering { Kind, Modulus, Numbering }
 import ./placements { Placement }
 import ./puzzle { Puzzle }
+import ./supply
 
 pub fn find_numbering(puzzle: Puzzle, placements: [Placement]) -> Numbering? {
   if by_area(puzzle) is some(numbering) { return numbering }
   if by_unreached_square(puzzle, placements) is some(numbering) { return numbering }
 
-  // It's simpler for every piece to cover zero, so the counts are a last resort. Only exact
-  // ones are any use, since copies that may be left out have to cover zero.
+  // It's simpler for every piece to cover zero, so the counts are a last resort. Copies that may be
+  // left out have to cover zero, so "up to" counts are only any use if every copy is needed.
   if by_equations(puzzle, placements, counted: []) is some(numbering) { return numbering }
-  counted = counted_pieces(puzzle).filter(each => each.is_exact)
-  if counted.is_empty() { none } else { by_equations(puzzle, placements, counted) }
+  counted = counted_pieces(puzzle)
+  exact = counted.filter(each => each.is_exact)
+  if not exact.is_empty() and by_equations(puzzle, placements, exact) is some(numbering) {
+    return numbering
+  }
+
+  if exact.size == counted.size or not supply.needs_every_copy(puzzle) { return none }
+  by_equations(puzzle, placements, counted)
 }
 
 // Numbers every square 1, modulo a number that divides the size of each piece with no exact count.

@@ -114,6 +114,7 @@ proof fn one_more_piece(numbering: Numbering, piles: [Pile], piece: Int) {
 // "up to" piece can only lower the sum.
 proof fn limits_by_piece(puzzle: Puzzle, numbering: Numbering, cover: Cover, pieces: Int) {
   require is_proof(puzzle, numbering), is_cover(puzzle, cover), 0 <= pieces <= puzzle.pieces.size
+  require numbering.kind is :at_most
   claim limits_below(numbering, cover.piles, pieces)
     <= cover.depth.value() * counted_shares(puzzle, numbering, pieces)
 

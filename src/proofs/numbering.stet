@@ -80,5 +80,6 @@ proof fn shares_by_piece(puzzle: Puzzle, numbering: Numbering, tiles: [Placement
   if pieces > 0 {
     shares_by_piece(puzzle, numbering, tiles, pieces - 1)
     one_more_piece(numbering, tiles, pieces - 1)
+    if has_none_to_spare(puzzle) { uses_every_copy(puzzle, tiles, pieces - 1) }
   }
 }
