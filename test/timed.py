@@ -40,6 +40,20 @@ def polyominoes(size):
     return sorted(shapes)
 
 
+def jigsaw(rng, side, count):
+    """Cuts a square board into connected pieces with ragged edges."""
+    bare = set(rectangle(side, side))
+    pieces = [[] for _ in range(count)]
+    frontier = list(zip(rng.sample(sorted(bare), count), pieces))
+    while frontier:
+        (row, column), piece = frontier.pop(rng.randrange(len(frontier)))
+        if (row, column) in bare:
+            bare.remove((row, column))
+            piece.append((row, column))
+            frontier += [((row + down, column + across), piece) for down, across in NEIGHBORS]
+    return [piece for piece in pieces if piece]
+
+
 def drawing(shape):
     squares = set(at_origin(shape))
     rows, columns = (1 + max(numbers) for numbers in zip(*squares))
