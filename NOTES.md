@@ -22,6 +22,7 @@ None.
 - A proof doesn't go through an "up to" piece's counts one by one.
 - The moduli are the primes up to 32 and their powers. A proof that just counts squares uses whatever modulus the pieces' sizes give.
 - The solver for exact and modular numberings has no bound.
+- Without `--steps`, the search stops after a million steps or a fixed amount of work, whichever comes first, and at the same step on every run. "Unknown" gives the steps that were taken. A `--steps` that's given is honored in full, however long that takes.
 - A search that runs out of possibilities isn't a proof. Without a numbering the answer is "unknown", and the text adds that the search finished.
 - An "at most" numbering has whole numbers with no common factor, and no modulus. A piece with no count covers at most 0. A counted piece's limit is the most that any of its placements covers, but an "up to" piece's is never below 0, which is what an unused copy covers. The board's *lead* is how much more it totals than the counts times their limits.
 - An "at most" proof is only given where there's no other numbering and the search found no tiling, whatever `--steps` is.

@@ -110,11 +110,11 @@ piece domino
     ./wont-tile --placements examples/tetrominoes.txt
     ./wont-tile --steps 5000 < examples/pentominoes.txt
 
-`--placements` also prints every placement, with its sum if there's a proof. `--steps` is how many pieces the search may lay before it gives up, which is a million by default.
+`--placements` also prints every placement, with its sum if there's a proof. `--steps` is how many pieces the search may lay before it gives up, however long that takes. Without it, the search stops after a million steps or 12 billion units of work, whichever comes first. A unit is about one look at a square or a placement, so that takes 10 to 15 seconds, and ends at the same step on every run. "Unknown" gives the steps that were taken.
 
 It exits with 0 for a proof or a tiling, 1 for unknown, 2 for bad input, and 3 if the output couldn't be written. A closed pipe, as with `| head`, gives 141.
 
-Most hand-drawn puzzles take well under a second, and a 1,000 by 1,000 chessboard takes five to ten seconds. `--steps` doesn't bound the solver. A large, scattered piece can keep it busy for four minutes or more on a 40 by 40 board, and the 369 octominoes take it a minute. Steps are slower with many pieces, so the default search takes half a minute with the 108 heptominoes. On a huge board, they're also slow whenever the last copy of a counted piece is laid. Square tetrominoes with `x5` or `x<=5` single squares take minutes on 301 by 301, where `--steps 0` gets the proof in a second.
+Most hand-drawn puzzles take well under a second, and a 1,000 by 1,000 chessboard takes five to ten seconds. `--steps` doesn't bound the solver. A large, scattered piece can keep it busy for four minutes or more on a 40 by 40 board, and the 369 octominoes take it a minute. Steps are slower with many pieces or large ones, and on a huge board whenever the last copy of a counted piece is laid, so a million of them can take over ten minutes.
 
 ## What's proved
 
@@ -150,6 +150,6 @@ That no "at most" numbering is missed on up to 150 squares is checked on every r
 - Which numbering is printed when there are several. An "at most" one counts squares where it can, and is otherwise compared with all those whose numbers add up to 4 or less without their signs, on small puzzles.
 - That an "at most" numbering has no common factor, that each counted piece reaches its limit unless that's an "up to" piece's 0, and that the numbers stay within 50 on every one of the rectangles above.
 - That the hunt comes to an answer on up to 150 squares, what it finds on larger boards, and that it gives up when its work is spent. Its times were measured by hand.
-- That the search keeps to its bound, and finds a tiling if there's one and it has enough steps. This is compared with trying everything, and tried on boards that were cut into their pieces.
+- That the search keeps to its limits on steps and work, reports the steps that it took, and finds a tiling if there's one and it has enough steps. This is compared with trying everything, and tried on boards that were cut into their pieces.
 - That a step of the search stays quick on a huge board, unless it lays a counted piece's last copy, and that a square that no piece reaches is found quickly.
 - The options and the exit codes.

@@ -36,3 +36,7 @@ for _ in range(2):
     few = [(rng.choice(["x", "x<="]) + str(rng.randint(2, 9)), rectangle(1, n)) for n in (1, 2)]
     pieces = [("", rectangle(size, size))] + few
     check_ends(f"a few small pieces on {side} by {side}", rectangle(side, side), pieces)
+
+# The default work runs out after some 14,000 of these steps, but --steps is honored in full.
+squares = each("x1", [rectangle(side, side) for side in range(1, 25)])
+check("with --steps", rectangle(70, 70), squares, "after 20,000 steps", ["--steps", "20000"])

@@ -5,11 +5,11 @@ import ./hunt
 import ./numbering { Numbering, is_proof, rules_out_tilings }
 import ./placements { Placement }
 import ./puzzle { Puzzle }
-import ./search
+import ./search { Limit }
 import ./tiling { is_tiling }
 import ./weighing
 
-pub type SearchEnd = exhausted | out_of_steps
+pub type SearchEnd = exhausted | stopped(Int)  // This has the steps that were taken.
 pub type HuntEnd = not_found | gave_up
 pub type Answer = impossible(Numbering) | tiled(List<Placement>) | unknown(SearchEnd, HuntEnd)
 
@@ -28,7 +28,7 @@ pub spec fn has_no_at_most_proof(puzzle: Puzzle) -> Bool {
   }
 }
 
-pub fn solve(puzzle: Puzzle, max_steps: Int) -> Answer {
+pub fn solve(puzzle: Puzzle, limit: Limit) -> Answer {
   claim if result is :impossible(found) { is_proof(puzzle, found) }
   claim if result is :impossible(_) {
     every tiles: List<Placement> { not is_tiling(puzzle, tiles) }
@@ -52,7 +52,7 @@ pub fn solve(puzzle: Puzzle, max_steps: Int) -> Answer {
 
   listed = placements.distinct(puzzle)
   if weighing.find_numbering(puzzle, listed) is some(found) { return impossible(puzzle, found) }
-  search_end: SearchEnd = match search.find_tiling(puzzle, listed, max_steps) {
+  search_end: SearchEnd = match search.find_tiling(puzzle, listed, limit) {
     :found(tiles) => {
       if not tiling.check(puzzle, tiles) { panic("the search's placements aren't a tiling") }
       prove every other: Numbering {
@@ -64,7 +64,7 @@ pub fn solve(puzzle: Puzzle, max_steps: Int) -> Answer {
       return :tiled(tiles)
     }
     :exhausted => :exhausted
-    :out_of_steps => :out_of_steps
+    :stopped(steps) => :stopped(steps)
   }
 
   // The hunt comes last, so that no other answer waits for it.

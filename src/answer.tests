@@ -1,7 +1,9 @@
 import ./model { SmallPuzzle, rectangle }
 import ./reader
 
-fn answer_to(text: Str, max_steps: Int = 1000) -> Answer { solve(reader.read(text), max_steps) }
+fn answer_to(text: Str, max_steps: Int = 1000) -> Answer {
+  solve(reader.read(text), Limit { steps: max_steps })
+}
 
 test "a proof needs no search" {
   expect answer_to(rectangle(3, 3) + "piece domino\n##", max_steps: 0) is :impossible(_)
@@ -9,7 +11,7 @@ test "a proof needs no search" {
 
 test "with no proof and no tiling, the answer is unknown" {
   expect answer_to(rectangle(2, 2) + "piece domino\n##", max_steps: 1)
-    is :unknown(:out_of_steps, :not_found)
+    is :unknown(:stopped(1), :not_found)
   expect answer_to(rectangle(3, 5) + "piece U\n#.#\n###") is :unknown(:exhausted, :not_found)
 }
 
@@ -27,7 +29,7 @@ test "an 'at most' proof is given however the search ended" {
 test "an 'at most' proof never displaces another" (small: SmallPuzzle) {
   puzzle = small.puzzle()
   found = weighing.find_numbering(puzzle, placements.distinct(puzzle)) else return
-  expect solve(puzzle, 1000) == :impossible(found)
+  expect solve(puzzle, Limit { steps: 1000 }) == :impossible(found)
 }
 
 test "an 'at most' proof just counts squares whenever that would do" (small: SmallPuzzle) {
@@ -41,7 +43,7 @@ test "an 'at most' proof just counts squares whenever that would do" (small: Sma
   }
 
   number = model.number_by_area(puzzle) else return
-  :impossible(found) = solve(puzzle, 0) else panic("there's a proof")
+  :impossible(found) = solve(puzzle, Limit { steps: 0 }) else panic("there's a proof")
   if found.kind is :at_most {
     expect found.weights.values().all(weight => weight.to_int() == number)
   }

@@ -9,6 +9,7 @@ import ./answer
 import ./puzzle { Puzzle }
 import ./reader
 import ./report
+import ./search { Limit }
 
 // Explains why a board can't be covered by the given pieces.
 //
@@ -16,9 +17,9 @@ import ./report
 // '#' for a square and '.' for a gap. After a name, 'x3' asks for exactly three copies, 'x<=3'
 // allows up to three, 'no-flips' forbids flipping the piece, and 'fixed' forbids turning it too.
 data Options {
-  file: cli.FileOrDash?,     // the puzzle, which is otherwise read from standard input
-  placements: Bool,          // also list every placement, with its sum if there's a proof
-  steps: Steps = 1_000_000,  // give up the search for a tiling after laying N pieces
+  file: cli.FileOrDash?,  // the puzzle, which is otherwise read from standard input
+  placements: Bool,       // also list every placement, with its sum if there's a proof
+  steps: Steps?,          // let the search for a tiling lay N pieces, in place of up to a million
 }
 
 type Steps = Int where it >= 0
@@ -47,8 +48,9 @@ fn report_error(exit: Exit, message: Str) -> u8 {
 fn main() -> u8 {
   options = cli.read<Options>("wont-tile") catch e { return cli.report(e) }
   puzzle = read_puzzle(options.file) catch e { return report_error(:bad_input, e.message) }
-  solved = answer.solve(puzzle, options.steps)
-  var output = report.explain(puzzle, solved, options.steps)
+  limit = if options.steps is some(steps) { Limit { steps } } else { search.default_limit }
+  solved = answer.solve(puzzle, limit)
+  var output = report.explain(puzzle, solved)
   if options.placements { output.add(report.list_placements(puzzle, solved)) }
   io.with_stdout(add => add(output)) catch e {
     return report_error(:lost_output, "the output is incomplete: {e}")

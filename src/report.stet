@@ -7,7 +7,7 @@ import ./numbering { Numbering }
 import ./placements { Placement }
 import ./puzzle { Piece, Puzzle, Shape, Square }
 
-pub fn explain(puzzle: Puzzle, answer: Answer, max_steps: Int) -> Text {
+pub fn explain(puzzle: Puzzle, answer: Answer) -> Text {
   proved require is_right(puzzle, answer)
   claim result.starts_with("Impossible.") == (answer is :impossible(_))
   claim result.starts_with("Possible.") == (answer is :tiled(_))
@@ -16,7 +16,7 @@ pub fn explain(puzzle: Puzzle, answer: Answer, max_steps: Int) -> Text {
   match answer {
     :impossible(numbering) => explain_proof(puzzle, numbering)
     :tiled(tiles) => explain_tiling(puzzle, tiles)
-    :unknown(search_end, hunt_end) => explain_unknown(search_end, hunt_end, max_steps)
+    :unknown(search_end, hunt_end) => explain_unknown(search_end, hunt_end)
   }
 }
 
@@ -133,7 +133,7 @@ fn labels_for(pieces: [Piece]) -> List<Text> {
   List.filled_by(pieces.size, index => "{index + 1}")
 }
 
-fn explain_unknown(search_end: SearchEnd, hunt_end: HuntEnd, max_steps: Int) -> Text {
+fn explain_unknown(search_end: SearchEnd, hunt_end: HuntEnd) -> Text {
   claim result.starts_with("Unknown.")
 
   hunt = match hunt_end {
@@ -144,7 +144,8 @@ fn explain_unknown(search_end: SearchEnd, hunt_end: HuntEnd, max_steps: Int) -> 
   search = match search_end {
     :exhausted =>
       "The search ran out of things to try, but that's no reason that readers can check."
-    :out_of_steps => "The search stopped after {max_steps.with_noun("step", "steps")}. To go on longer, raise --steps."
+    :stopped(steps) =>
+      "The search stopped after {steps.with_noun("step", "steps")}. To go on longer, raise --steps."
   }
 
   largest = modular.moduli[modular.moduli.size - 1]

@@ -2,6 +2,9 @@
 import ./answer
 import ./model { CutPuzzle, SmallPuzzle, rectangle, tetrominoes }
 import ./reader
+import ./search { Limit }
+
+fn solve_in(puzzle: Puzzle, steps: Int) -> Answer { answer.solve(puzzle, Limit { steps }) }
 
 // Returns the whole number that follows `marker`.
 fn number_after(text: Str, marker: Str) -> Int? {
@@ -212,8 +215,8 @@ fn check_printed_list(puzzle: Puzzle, printed: Proof?, text: Str) {
 }
 
 fn check_printed(puzzle: Puzzle) {
-  solved = answer.solve(puzzle, 1_000_000)
-  text = explain(puzzle, solved, 1_000_000)
+  solved = solve_in(puzzle, 1_000_000)
+  text = explain(puzzle, solved)
   var printed: Proof? = none
   if text.starts_with("Impossible.") {
     check_printed_proof(puzzle, text)
@@ -237,7 +240,7 @@ test "what's printed for a box of pieces stands up to checking" {
 
 test "a board that was cut into its pieces gets a tiling that reads back" (cut: CutPuzzle) {
   puzzle = cut.puzzle() else return
-  text = explain(puzzle, answer.solve(puzzle, 1_000_000), 1_000_000)
+  text = explain(puzzle, solve_in(puzzle, 1_000_000))
   expect text.starts_with("Possible.")
   check_printed_tiling(puzzle, text)
   for index, piece in puzzle.pieces {
@@ -271,15 +274,14 @@ test "what's printed for the classics stands up to checking" {
 
 test "the copies of a piece in separate parts can be told apart" {
   puzzle = reader.read(rectangle(1, 4) + "piece A\n#.#")
-  expect explain(puzzle, answer.solve(puzzle, 10), 10).contains("│ A/1 │ A/2 │ A/1 │ A/2 │")
+  expect explain(puzzle, solve_in(puzzle, 10)).contains("│ A/1 │ A/2 │ A/1 │ A/2 │")
   check_printed(reader.read(rectangle(3, 4) + "piece A\n..#\n#.."))
   check_printed(reader.read(rectangle(6, 4) + "piece A fixed\n#.#"))  // This has twelve copies.
 }
 
 test "the working adds up each counted piece that covers something" {
   puzzle = reader.read(rectangle(1, 5) + "piece domino x3\n##\npiece bar x2\n###\npiece dot x1\n#")
-  expect explain(puzzle, answer.solve(puzzle, 0), 0)
-    .contains("would total 3 × 2 + 2 × 3 + 1 × 1 = 13.\n")
+  expect explain(puzzle, solve_in(puzzle, 0)).contains("would total 3 × 2 + 2 × 3 + 1 × 1 = 13.\n")
 }
 
 test "the working is shown with a modulus" {
@@ -294,7 +296,7 @@ test "the working is shown with negative shares" {
     kind: :exact,
   }
 
-  check_printed_proof(puzzle, explain(puzzle, :impossible(numbering), 0))
+  check_printed_proof(puzzle, explain(puzzle, :impossible(numbering)))
 }
 
 test "an 'at most' proof gives each limit, and each placement's own sum" {
@@ -306,7 +308,7 @@ test "an 'at most' proof gives each limit, and each placement's own sum" {
     kind: :at_most,
   }
 
-  text = explain(puzzle, :impossible(numbering), 0)
+  text = explain(puzzle, :impossible(numbering))
   expect text.contains("would total at most 2 × -1 = -2.\n")
   check_printed_proof(puzzle, text)
   check_printed_list(puzzle, Proof(puzzle, text), list_placements(puzzle, :impossible(numbering)))
@@ -316,12 +318,12 @@ test "the working mixes exact and 'up to' counts, and leaves out a piece whose l
   pieces = "piece a x1\n##\npiece b x<=2\n#\npiece box x<=5\n##\n##\npiece long\n#########"
   puzzle = reader.read(rectangle(1, 7) + pieces)
   check_printed(puzzle)
-  expect explain(puzzle, answer.solve(puzzle, 0), 0).contains("at most 1 × 2 + 2 × 1 = 4.\n")
+  expect explain(puzzle, solve_in(puzzle, 0)).contains("at most 1 × 2 + 2 × 1 = 4.\n")
 }
 
 test "an unknown answer says if the hunt gave up" {
   puzzle = reader.read(rectangle(2, 2) + "piece domino\n##")
-  expect explain(puzzle, :unknown(:out_of_steps, :gave_up), 0).lines()[2..] == [
+  expect explain(puzzle, :unknown(:stopped(0), :gave_up)).lines()[2..] == [
     "No numbering was found in fractions, or modulo a prime or a power of one up to 32.",
     `The hunt for an "at most" numbering gave up, as the board is large.`,
     "The search stopped after 0 steps. To go on longer, raise --steps.",
@@ -330,14 +332,14 @@ test "an unknown answer says if the hunt gave up" {
 
 test "a large count of placements is exact" {
   puzzle = reader.read(rectangle(25, 25) + "piece domino\n##")
-  expect explain(puzzle, answer.solve(puzzle, 0), 0).contains(" in all 1,200 placements.")
-  expect list_placements(puzzle, answer.solve(puzzle, 0)).count("  domino (") == 1200
+  expect explain(puzzle, solve_in(puzzle, 0)).contains(" in all 1,200 placements.")
+  expect list_placements(puzzle, solve_in(puzzle, 0)).count("  domino (") == 1200
 }
 
 test "the list has the flipped placements just when they're allowed" {
   (option, count) = each(("", 4), ("no-flips", 2), ("fixed", 1))
   puzzle = reader.read(rectangle(2, 3) + "piece L {option}\n###\n#")
-  listed = list_placements(puzzle, answer.solve(puzzle, 10))
+  listed = list_placements(puzzle, solve_in(puzzle, 10))
   expect listed.count("  L (") == count
   expect listed.contains("  L (1,1) (1,2) (1,3) (2,1):")
   expect listed.contains("  L (1,1) (1,2) (1,3) (2,3):") == (option == "")
@@ -347,7 +349,7 @@ test "twelve pieces with one initial are numbered from 1 to 12" {
   var text = rectangle(6, 10)
   for index, drawing in model.pentominoes { text.add("piece p{index} x1\n{drawing}\n") }
   puzzle = reader.read(text)
-  printed = explain(puzzle, answer.solve(puzzle, 1_000_000), 1_000_000)
+  printed = explain(puzzle, solve_in(puzzle, 1_000_000))
   check_printed_tiling(puzzle, printed)
   expect puzzle.pieces.map(piece => mark_of(piece, printed)) == List.filled_by(12, n => "{n + 1}")
 }
@@ -355,7 +357,7 @@ test "twelve pieces with one initial are numbered from 1 to 12" {
 test "the key gives each piece's copies and mark, even if its name is a number" {
   pieces = "piece 2 x1\n#\npiece 22 x2\n#.#\npiece 3 x1\n##\npiece unused\n##\n##"
   puzzle = reader.read(rectangle(1, 7) + pieces)
-  printed = explain(puzzle, answer.solve(puzzle, 100), 100)
+  printed = explain(puzzle, solve_in(puzzle, 100))
   check_printed_tiling(puzzle, printed)
   expect printed.lines().last_items(4) == [
     "  2: 1 copy, marked 1",
@@ -374,5 +376,5 @@ test "only a piece in separate parts has its copies numbered" {
     ("##.#", true),
   )
   puzzle = reader.read("board\n{drawing}\npiece A\n{drawing}")
-  expect explain(puzzle, answer.solve(puzzle, 10), 10).contains("A/1") == is_numbered
+  expect explain(puzzle, solve_in(puzzle, 10)).contains("A/1") == is_numbered
 }

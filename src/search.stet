@@ -3,7 +3,16 @@
 import ./placements { Placement }
 import ./puzzle { Puzzle, Supply }
 
-pub type Outcome = found(List<Placement>) | exhausted | out_of_steps
+// `stopped` has the steps that were taken.
+pub type Outcome = found(List<Placement>) | exhausted | stopped(Int)
+
+// A step is laying one piece, whether or not it's taken up again. Some steps take a thousand times
+// as long as others, so only a limit on work bounds the wait. A unit of work is about the time that
+// it takes to look at one option or square, which is roughly a nanosecond.
+pub data Limit { steps: Int, work: Int = Int.max_value() }
+
+// This is enough work for any search that ends within ten seconds.
+pub const default_limit = Limit { steps: 1_000_000, work: 12_000_000_000 }
 
 // A placement, with its squares as positions on the board. Options go by their place in the list.
 data Option { piece: Size, squares: List<Size> }
@@ -26,6 +35,7 @@ type State {
   tightest_by_block: List<Tightest>,
   is_stale: List<Bool>,  // Whether each block has changed since it was looked at.
   block_bits: BlockBits,
+  work: Int = 0,  // Each loop over options, squares or pieces adds to this.
 }
 
 // Of some squares, the first bare one with the fewest open options. It's none if all are covered.
@@ -34,16 +44,17 @@ data Tightest { square: Size? = none, open: Int = Int.max_value() }
 // The options for one square. Those before `next` have been tried, and the last of them is laid.
 type Choice { options: List<Size>, next: Size = 0, closed_before: Size }
 
-// A step is laying one piece, whether or not it's taken up again.
-pub fn find_tiling(puzzle: Puzzle, placements: [Placement], max_steps: Int) -> Outcome {
+pub fn find_tiling(puzzle: Puzzle, placements: [Placement], limit: Limit) -> Outcome {
   spare_area = area_beyond_counts(puzzle) else return :exhausted
   if has_too_few_squares(puzzle) { return :exhausted }
   options = Options(puzzle, placements)
   var state = State(puzzle, options, spare_area), choices = List<Choice>(), steps = 0
   loop {
+    state.work += puzzle.pieces.size
     if state.is_short_of_room() {
       // This is a dead end.
     } else if state.tightest_square() is some(square) {
+      state.work += options.by_square[square].size
       open = options.by_square[square].filter(option => state.is_open[option])
       choices.push(Choice { options: open, closed_before: state.closed.size })
     } else {
@@ -51,7 +62,7 @@ pub fn find_tiling(puzzle: Puzzle, placements: [Placement], max_steps: Int) -> O
     }
 
     option = back_up(edit state, edit choices, options) else return :exhausted
-    if steps >= max_steps { return :out_of_steps }
+    if steps >= limit.steps or state.work > limit.work { return :stopped(steps) }
     steps += 1
     state.lay(options, option)
   }
@@ -165,8 +176,13 @@ fn State.is_short_of_room(self) -> Bool {
 // Returns the bare square with the fewest open options, or none if the board is covered.
 fn State.tightest_square(edit self) -> Size? {
   var tightest = Tightest {}
+  @work += @tightest_by_block.size
   for block in 0..@tightest_by_block.size {
-    if replace(edit @is_stale[block], false) { @tightest_by_block[block] = @tightest_in(block) }
+    if replace(edit @is_stale[block], false) {
+      @work += 1 << @block_bits
+      @tightest_by_block[block] = @tightest_in(block)
+    }
+
     if @tightest_by_block[block].open < tightest.open { tightest = @tightest_by_block[block] }
   }
 
@@ -213,6 +229,7 @@ fn State.take_up(edit self, options: Options, laid: Size, closed_before: Size) {
 }
 
 fn State.close(edit self, options: Options, which: [Size]) {
+  @work += which.size
   for option in which {
     if not @is_open[option] { continue }
     @is_open[option] = false
@@ -222,6 +239,7 @@ fn State.close(edit self, options: Options, which: [Size]) {
 }
 
 fn State.count(edit self, option: Option, change: Int) {
+  @work += 1 + 2 * option.squares.size
   @open_for_piece[option.piece] += change
   for square in option.squares { @open_at_square[square] += change }
 }
@@ -235,6 +253,7 @@ fn State.mark_stale(edit self, options: Options, closed_before: Size) {
   }
 
   for option in @closed[closed_before..] {
+    @work += options.all[option].squares.size
     for square in options.all[option].squares { @is_stale[square >> @block_bits] = true }
   }
 }

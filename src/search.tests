@@ -5,7 +5,7 @@ import ./tiling
 
 fn outcome(text: Str, max_steps: Int = 100_000) -> Outcome {
   puzzle = reader.read(text)
-  ended = find_tiling(puzzle, placements.distinct(puzzle), max_steps)
+  ended = find_tiling(puzzle, placements.distinct(puzzle), Limit { steps: max_steps })
   if ended is :found(tiles) { expect tiling.check(puzzle, tiles) }
   ended
 }
@@ -47,13 +47,14 @@ test "an 'up to' piece isn't spent while others will do" {
 test "a supply that's smaller than the board ends the search before it starts" {
   (copies, is_short) = each((2, true), (3, false), (Int.max_value(), false))
   text = rectangle(1, 9) + "piece bar x1\n###\npiece domino x<={copies}\n##"
-  expect outcome(text, 0) == if is_short { :exhausted } else { :out_of_steps }
+  expect outcome(text, 0) == if is_short { :exhausted } else { :stopped(0) }
 }
 
 test "the bound is the number of pieces that may be laid" {
   strip = rectangle(1, 6) + "piece domino\n##"
   expect outcome(strip, max_steps: 3) is :found(_)
-  expect outcome(strip, max_steps: each(0, 2)) is :out_of_steps
+  max_steps = each(0, 2)
+  expect outcome(strip, max_steps) == :stopped(max_steps)
 }
 
 // The bound on steps only bounds the wait if a step doesn't look at the whole board.
@@ -69,9 +70,37 @@ test "a step stays quick on a huge board, whether the search goes forward or bac
   listed = placements.distinct(puzzle)
   ended = tasks.isolated(
     limits: tasks.Limits { cpu: :total(10s), memory: 1 << 30 },
-    () => find_tiling(puzzle, listed, 500_000),
+    () => find_tiling(puzzle, listed, Limit { steps: 500_000 }),
   )
-  expect if has_tiling { ended is :found(_) } else { ended is :out_of_steps }
+  expect if has_tiling { ended is :found(_) } else { ended == :stopped(500_000) }
+}
+
+test "a search that runs out of work gives the steps that it took" (small: SmallPuzzle, work: u8) {
+  puzzle = small.puzzle()
+  listed = placements.distinct(puzzle)
+  ended = find_tiling(puzzle, listed, Limit { steps: 100_000, work })
+  steps = if ended is :stopped(taken) { taken } else { 100_000 }
+  expect find_tiling(puzzle, listed, Limit { steps }) == ended
+}
+
+test "a limit on work bounds the wait, however slow the steps are" {
+  var squares = rectangle(35, 35)
+  for side in 1..=15 {
+    squares.add("piece s{side} x<=1\n" + ("#".repeat(side) + "\n").repeat(side))
+  }
+
+  text = each(
+    squares,
+    rectangle(101, 101) + "piece O\n##\n##\npiece dot x<=5\n#",
+    rectangle(24, 22) + "piece T\n###\n.#",
+  )
+  puzzle = reader.read(text)
+  listed = placements.distinct(puzzle)
+  ended = tasks.isolated(
+    limits: tasks.Limits { cpu: :total(10s), memory: 1 << 30 },
+    () => find_tiling(puzzle, listed, Limit { steps: Int.max_value(), work: 50_000_000 }),
+  )
+  expect ended is :stopped(steps) and steps > 0
 }
 
 test "a tiling is found whenever trying everything finds one" (small: SmallPuzzle) {
