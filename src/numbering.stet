@@ -2,7 +2,7 @@
 part proofs/numbering
 
 import big { Integer }
-import ./placements { Placement, is_legal, squares_under }
+import ./placements { Placement, is_legal, lie_alike, squares_under }
 import ./puzzle { Puzzle, Square, Supply }
 import ./supply { count_for, has_none_to_spare, needs_every_copy, uses_every_copy }
 import ./tiling { all_covered, is_tiling }
@@ -199,9 +199,15 @@ pub fn Numbering.check(self, puzzle: Puzzle) -> Bool {
     if not @accepts_share(puzzle, piece.supply, @shares[index]) { return false }
   }
 
-  legal = placements.all_legal(puzzle)
-  for placement in legal {
+  listed = placements.distinct(puzzle)
+  for placement in listed {
     if not @holds_for(puzzle, placement) { return false }
+  }
+
+  prove every placement: Placement {
+    if is_legal(puzzle, placement) { covers_its_share(puzzle, self, placement) }
+  } by {
+    holds_like_listed(puzzle, self, listed, placement)
   }
 
   not @allows(@excess(puzzle))

@@ -108,9 +108,13 @@ fn legal_in_pose(puzzle: Puzzle, piece: Size, pose: Pose) -> List<Placement> {
   puzzle.board.keys().map(anchor => Placement { piece, pose, anchor }).filter(p => p.fits(puzzle))
 }
 
-// Lists every legal placement. A symmetrical piece covers the same squares in several of them.
-pub fn all_legal(puzzle: Puzzle) -> List<Placement> {
-  claim every placement: Placement { result.has(placement) == is_legal(puzzle, placement) }
+// Lists every legal placement in the poses that `kept` has for its piece.
+fn legal_in_poses(puzzle: Puzzle, kept: [List<Pose>]) -> List<Placement> {
+  require kept.size == puzzle.pieces.size
+  claim every p: Placement {
+    result.has(p) == (is_legal(puzzle, p) and kept[p.piece].has(p.pose))
+  }
+
   claim every placement: Placement { result.count_of(placement) <= 1 }
 
   var found = List<Placement>()
@@ -120,12 +124,13 @@ pub fn all_legal(puzzle: Puzzle) -> List<Placement> {
       invariant every p: Placement {
         found.has(p)
           == (is_legal(puzzle, p)
+            and kept[p.piece].has(p.pose)
             and (p.piece < piece or p.piece == piece and poses[..at].has(p.pose)))
       }
 
       invariant every p: Placement { found.count_of(p) <= 1 }
 
-      found.append(legal_in_pose(puzzle, piece, pose))
+      if kept[piece].has(pose) { found.append(legal_in_pose(puzzle, piece, pose)) }
     }
   }
 
@@ -206,7 +211,7 @@ pub fn distinct(puzzle: Puzzle) -> List<Placement> {
   claim every listed in result { result.count_of(listed) == 1 }
 
   poses = puzzle.pieces.map(piece => distinct_poses(piece.shape, piece.moves))
-  listed = all_legal(puzzle).filter(placement => poses[placement.piece].has(placement.pose))
+  listed = legal_in_poses(puzzle, poses)
   prove every placement: Placement {
     if is_legal(puzzle, placement) {
       any other in listed { lie_alike(puzzle, other, placement) }

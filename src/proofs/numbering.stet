@@ -83,3 +83,23 @@ proof fn shares_by_piece(puzzle: Puzzle, numbering: Numbering, tiles: [Placement
     if has_none_to_spare(puzzle) { uses_every_copy(puzzle, tiles, pieces - 1) }
   }
 }
+
+// Placements on the same squares cover the same sum, so it's enough to check one of them.
+proof fn holds_like_listed(
+  puzzle: Puzzle,
+  numbering: Numbering,
+  listed: [Placement],
+  placement: Placement,
+) {
+  require every other in listed { covers_its_share(puzzle, numbering, other) }
+  require any other in listed { lie_alike(puzzle, other, placement) }
+  claim covers_its_share(puzzle, numbering, placement)
+
+  if listed.first_where(other => lie_alike(puzzle, other, placement)) is some(other) {
+    permutation_sum(
+      squares_under(puzzle, other),
+      squares_under(puzzle, placement),
+      square => weight(numbering, square),
+    )
+  }
+}
