@@ -3,7 +3,7 @@
 // It covers the board as evenly as it can with fractions of placements, by least squares, and
 // numbers each square by how far short it falls. At the best such cover no placement covers more
 // than zero, or more of it would be laid. So the numbering is valid, unless it's all zeros.
-import ./linear { System }
+import ./equations { System }
 import ./weighing { Counted }
 
 pub type Estimate {

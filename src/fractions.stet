@@ -5,7 +5,7 @@ import ./linear { Arithmetic }
 // A fraction is kept in lowest terms with a positive denominator, so `==` compares values.
 pub type Fraction { numerator: Integer, denominator: Integer }
 
-fn Fraction.new(numerator: Integer, denominator: Integer) -> Fraction {
+fn Fraction.new(take numerator: Integer, take denominator: Integer) -> Fraction {
   if denominator.to_int() == 1 { return Fraction { numerator, denominator } }
   common = gcd(numerator, denominator).mul_int(denominator.sign())
   Fraction { numerator: divide(numerator, common), denominator: divide(denominator, common) }
@@ -29,6 +29,10 @@ pub Rational is Arithmetic {
 
     numerator = a.numerator.mul(b.denominator).add(b.numerator.mul(a.denominator))
     Fraction(numerator, a.denominator.mul(b.denominator))
+  }
+
+  fn subtract(self, a: Fraction, b: Fraction) -> Fraction {
+    @add(a, Fraction { ..b, numerator: b.numerator.neg() })
   }
 
   fn multiply(self, a: Fraction, b: Fraction) -> Fraction {

@@ -1,4 +1,5 @@
-import ./linear { System }
+import ./equations { Shortened, System }
+import ./linear
 
 type Nonzero = i8 where it != 0
 
@@ -15,6 +16,7 @@ expect to_whole_numbers([over(1, 2), over(-2, 3), over(3, 4), over(0, 1)]).map(n
 test "sums and products follow the school rules" (a: i8, b: Nonzero, c: i8, d: Nonzero) {
   (left, right) = (over(a, b), over(c, d))
   expect Rational {}.add(left, right) == over(Int(a) * d + Int(c) * b, Int(b) * d)
+  expect Rational {}.subtract(left, right) == over(Int(a) * d - Int(c) * b, Int(b) * d)
   expect Rational {}.multiply(left, right) == over(Int(a) * c, Int(b) * d)
 }
 
@@ -29,11 +31,12 @@ test "a solution can outgrow an Int" {
   var equations = List<List<Size>>()
   for at in 0..100 { equations.push([at, at + 1, at + 1]) }
   system = System { equations, multiplicities: List.filled(101, 1) }
-  values = to_whole_numbers(linear.solve(Rational {}, system) else panic("there's a solution"))
+  values =
+    to_whole_numbers(linear.solve(Rational {}, Shortened(system)) else panic("there's a solution"))
   expect values == List.filled_by(101, at => Integer.from_int(-2).pow(100 - at))
 }
 
 test "there's no solution if the equations force a total of zero" {
   system = System { equations: [[0, 1], [1, 2], [2, 3]], multiplicities: [1, 1, 1, 1] }
-  expect linear.solve(Rational {}, system) is none
+  expect linear.solve(Rational {}, Shortened(system)) is none
 }

@@ -1,8 +1,8 @@
 // Hunts for a numbering under which each piece covers at most so much.
 import big { Integer }
 import ./cover { Cover, Pile }
+import ./equations { System }
 import ./fractions
-import ./linear { System }
 import ./numbering { Numbering }
 import ./placements { Placement }
 import ./puzzle { Puzzle }

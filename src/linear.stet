@@ -4,11 +4,13 @@
 // therefore keeps the general solution of the equations so far, with each unknown written in terms
 // of free parameters, and not the equations themselves. Trying an equation is then one short sum,
 // and if that isn't already zero, one parameter is solved for and replaced.
+import ./equations { Equation, Shortened }
 
 pub trait Arithmetic {
   type Number: Key + Copy + Owned
   of(self, whole: Int) -> Self.Number
   add(self, a: Self.Number, b: Self.Number) -> Self.Number
+  subtract(self, a: Self.Number, b: Self.Number) -> Self.Number
   multiply(self, a: Self.Number, b: Self.Number) -> Self.Number
 
   // Of some nonzero numbers, one with the lowest rank divides all the others.
@@ -22,14 +24,6 @@ pub trait Arithmetic {
   annihilator(self, pivot: Self.Number) -> Self.Number
 }
 
-pub data System {
-  // Each lists unknowns that have to add up to zero. The solver is quickest if they're in order of
-  // their last unknown.
-  equations: List<List<Size>>,
-  // How often each unknown counts in the total, which mustn't be zero.
-  multiplicities: List<Int>,
-}
-
 // A sum of these is kept in order of parameter, with no zero factor.
 data Term<N> { parameter: Size, factor: N }
 
@@ -39,20 +33,51 @@ type General<N> {
 }
 
 // Returns a value for each unknown, or none if there's no solution.
-pub fn solve<A: Arithmetic>(arithmetic: A, system: System) -> List<A.Number>? {
+pub fn solve<A: Arithmetic>(arithmetic: A, system: Shortened) -> List<A.Number>? {
   unknowns = system.multiplicities.size
   var general = General<A.Number> {
     values: List.filled_by(unknowns, at => [Term { parameter: at, factor: arithmetic.of(1) }]),
     users: List.filled_by(unknowns, at => Set.of([Size(at)])),
   }
 
+  var scratch = List.filled(unknowns, arithmetic.of(0))
   for equation in system.equations {
-    var sum = List<Term<A.Number>>()
-    for unknown in equation { sum = add_sums(arithmetic, sum, general.values[unknown]) }
+    sum = evaluate(arithmetic, general, equation, edit scratch)
     make_zero(arithmetic, edit general, sum)
   }
 
   plainest_solution(arithmetic, general, system.multiplicities)
+}
+
+// Returns by how much an equation is out. `factors` has a zero for each parameter, and is left so.
+fn evaluate<A: Arithmetic>(
+  arithmetic: A,
+  general: General<A.Number>,
+  equation: Equation,
+  edit factors: [A.Number],
+) -> List<Term<A.Number>> {
+  zero = arithmetic.of(0)
+  var touched = List<Size>()
+  for at, unknown in equation.unknowns {
+    for term in general.values[unknown] {
+      edit factor = factors[term.parameter]
+      if factor == zero { touched.push(term.parameter) }
+      factor = if at < equation.added {
+        arithmetic.add(factor, term.factor)
+      } else {
+        arithmetic.subtract(factor, term.factor)
+      }
+    }
+  }
+
+  var sum = List<Term<A.Number>>()
+  for parameter in touched {
+    factor = replace(edit factors[parameter], zero)
+    if factor != zero { sum.push(Term { parameter, factor }) }
+  }
+
+  sum.sort_by(term => term.parameter)
+  sum
 }
 
 // Narrows the general solution to the cases in which `sum` is zero.
@@ -65,56 +90,66 @@ fn make_zero<A: Arithmetic>(arithmetic: A, edit general: General<A.Number>, sum:
   change = sum.map(term => Term {
     parameter: term.parameter,
     factor: if term.parameter == pivot.parameter {
-      arithmetic.add(arithmetic.annihilator(pivot.factor), arithmetic.of(-1))
+      arithmetic.subtract(arithmetic.annihilator(pivot.factor), arithmetic.of(1))
     } else {
       arithmetic.canceler(term.factor, pivot.factor)
     },
   })
 
-  for user in replace(edit general.users[pivot.parameter], Set()) {
-    value = general.values[user]
-    term = value.first_where(term => term.parameter == pivot.parameter) else continue
-    general.values[user] = add_sums(arithmetic, value, scaled(arithmetic, change, term.factor))
-    for added in change { general.users[added.parameter].add(user) }
+  substitute(arithmetic, edit general, pivot.parameter, change)
+}
+
+// Adds `change` to a parameter, wherever it's mentioned.
+fn substitute<A: Arithmetic>(
+  arithmetic: A,
+  edit general: General<A.Number>,
+  parameter: Size,
+  change: [Term<A.Number>],
+) {
+  for user in replace(edit general.users[parameter], Set()) {
+    factor = factor_of(general.values[user], parameter) else continue
+    general.values[user] = add_multiple(arithmetic, general.values[user], change, factor, added => {
+      general.users[added].add(user)
+    })
+
+    if factor_of(general.values[user], parameter) is not none { general.users[parameter].add(user) }
   }
 }
 
-fn scaled<A: Arithmetic>(
-  arithmetic: A,
-  sum: [Term<A.Number>],
-  scale: A.Number,
-) -> List<Term<A.Number>> {
-  zero = arithmetic.of(0)
-  sum.filter_map(term => {
-    factor = arithmetic.multiply(term.factor, scale)
-    if factor == zero { none } else { Term { parameter: term.parameter, factor } }
-  })
+fn factor_of<N: Copy + Owned>(sum: [Term<N>], parameter: Size) -> N? {
+  term = try sum.get(sum.partition_point(each => each.parameter < parameter))
+  if term.parameter == parameter { term.factor } else { none }
 }
 
-fn add_sums<A: Arithmetic>(
+// Returns a + b * scale, and passes `on_new` each of its parameters that a doesn't have.
+fn add_multiple<A: Arithmetic>(
   arithmetic: A,
   a: [Term<A.Number>],
   b: [Term<A.Number>],
+  scale: A.Number,
+  on_new: fn(Size),
 ) -> List<Term<A.Number>> {
   zero = arithmetic.of(0)
   var sum = List<Term<A.Number>>(), next = 0
   sum.reserve(a.size + b.size)
-  for term in a {
-    while next < b.size and b[next].parameter < term.parameter {
-      sum.push(b[next])
+  for term in b {
+    while next < a.size and a[next].parameter < term.parameter {
+      sum.push(a[next])
       next += 1
     }
 
-    if next < b.size and b[next].parameter == term.parameter {
-      factor = arithmetic.add(term.factor, b[next].factor)
-      if factor != zero { sum.push(Term { parameter: term.parameter, factor }) }
+    var factor = arithmetic.multiply(term.factor, scale)
+    if next < a.size and a[next].parameter == term.parameter {
+      factor = arithmetic.add(factor, a[next].factor)
       next += 1
-    } else {
-      sum.push(term)
+    } else if factor != zero {
+      on_new(term.parameter)
     }
+
+    if factor != zero { sum.push(Term { parameter: term.parameter, factor }) }
   }
 
-  sum.extend(b[next..])
+  sum.extend(a[next..])
   sum
 }
 
@@ -141,7 +176,7 @@ fn plainest_solution<A: Arithmetic>(
   best =
     try tallies.find_min_by(tally => (tally.total == zero, tally.different.size, tally.nonzero))
   if tallies[best].total == zero { return none }
-  general.values.map(value => value.first_where(term => term.parameter == best)?.factor else zero)
+  general.values.map(value => factor_of(value, best) else zero)
 }
 
 // Describes the nonzero values in one parameter's solution.

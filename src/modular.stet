@@ -11,6 +11,7 @@ pub data Modular { modulus: PrimePower }
 pub Modular is Arithmetic {
   fn of(self, whole: Int) -> Int { whole.floor_mod(@modulus) }
   fn add(self, a: Int, b: Int) -> Int { (a + b) % @modulus }
+  fn subtract(self, a: Int, b: Int) -> Int { (a - b).floor_mod(@modulus) }
   fn multiply(self, a: Int, b: Int) -> Int { a * b % @modulus }
   fn rank(self, a: Int) -> Int { a.gcd(@modulus) }
   fn annihilator(self, pivot: Int) -> Int { @modulus / pivot.gcd(@modulus) % @modulus }

@@ -1,4 +1,5 @@
-import ./linear { System }
+import ./equations { Shortened, System }
+import ./linear
 import ./model
 
 type Unknown = Int where 0 <= it < 4
@@ -30,7 +31,7 @@ test "a solution is found whenever trying all values finds one" (
     multiplicities: multiplicities.map(n => Int(n)),
   }
 
-  if linear.solve(Modular { modulus }, system) is some(values) {
+  if linear.solve(Modular { modulus }, Shortened(system)) is some(values) {
     expect is_solution(system, values, modulus)
   } else {
     expect not has_solution(system, modulus)
@@ -69,7 +70,7 @@ test "in every modulus, a solution is found whenever elimination says there's on
   }
 
   for modulus in moduli {
-    solution = linear.solve(Modular { modulus }, system)
+    solution = linear.solve(Modular { modulus }, Shortened(system))
     expect (solution is none) == model.is_combination(system.multiplicities, factors, modulus)
     if solution is some(values) { expect is_solution(system, values, modulus) }
   }
@@ -78,16 +79,16 @@ test "in every modulus, a solution is found whenever elimination says there's on
 test "a power of a prime can solve what the prime can't" {
   // 4x is zero, and 2x isn't.
   system = System { equations: [[0, 0, 0, 0]], multiplicities: [2] }
-  expect linear.solve(Modular { modulus: 2 }, system) is none
-  expect linear.solve(Modular { modulus: 4 }, system) == [1]
-  expect linear.solve(Modular { modulus: 8 }, system) == [2]
+  expect linear.solve(Modular { modulus: 2 }, Shortened(system)) is none
+  expect linear.solve(Modular { modulus: 4 }, Shortened(system)) == [1]
+  expect linear.solve(Modular { modulus: 8 }, Shortened(system)) == [2]
 }
 
 test "the solution with the fewest different values is chosen, and then the most zeros" {
   // Either the first two unknowns are opposite, or the last three are equal.
   mixed = System { equations: [[0, 1], [2, 3, 3], [3, 4, 4]], multiplicities: [1, 0, 1, 0, 0] }
-  expect linear.solve(Modular { modulus: 3 }, mixed) == [0, 0, 1, 1, 1]
+  expect linear.solve(Modular { modulus: 3 }, Shortened(mixed)) == [0, 0, 1, 1, 1]
 
   uneven = System { equations: [[0, 1]], multiplicities: [1, 0, 1] }
-  expect linear.solve(Modular { modulus: 2 }, uneven) == [0, 0, 1]
+  expect linear.solve(Modular { modulus: 2 }, Shortened(uneven)) == [0, 0, 1]
 }

@@ -1,6 +1,6 @@
 // Looks for an "at most" numbering with small numbers, by rounding ever better estimates.
+import ./equations { System }
 import ./estimate { Estimate }
-import ./linear { System }
 import ./weighing { Counted }
 import ./work { Budget }
 

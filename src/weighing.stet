@@ -1,7 +1,8 @@
 // Looks for a numbering that rules out every tiling, and prefers one that's easy to read.
 import big { Integer }
+import ./equations { Shortened, System }
 import ./fractions { Rational }
-import ./linear { System }
+import ./linear
 import ./modular { Modular }
 import ./numbering { Kind, Modulus, Numbering }
 import ./placements { Placement }
@@ -75,8 +76,7 @@ pub fn counted_pieces(puzzle: Puzzle) -> List<Counted> {
 }
 
 fn by_equations(puzzle: Puzzle, placements: [Placement], counted: [Counted]) -> Numbering? {
-  var system = equations_for(puzzle, placements, counted)
-  system.equations.sort_by(unknowns => unknowns[unknowns.size - 1])
+  system = Shortened(equations_for(puzzle, placements, counted))
   var found = List<Numbering>()
   if linear.solve(Rational {}, system) is some(solution) {
     values = fractions.to_whole_numbers(solution)
