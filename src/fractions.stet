@@ -24,7 +24,7 @@ pub Rational is Arithmetic {
 
   fn add(self, a: Fraction, b: Fraction) -> Fraction {
     if a.denominator == b.denominator {
-      return Fraction(a.numerator.add(b.numerator), a.denominator)
+      return Fraction(a.numerator.add(b.numerator), copy a.denominator)
     }
 
     numerator = a.numerator.mul(b.denominator).add(b.numerator.mul(a.denominator))

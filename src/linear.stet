@@ -13,10 +13,11 @@ pub trait Arithmetic {
   subtract(self, a: Self.Number, b: Self.Number) -> Self.Number
   multiply(self, a: Self.Number, b: Self.Number) -> Self.Number
 
-  // Of some nonzero numbers, one with the lowest rank divides all the others.
+  // Of some nonzero numbers, one with the lowest rank makes the best pivot. In a field, or modulo a
+  // power of a prime, it divides all the others.
   rank(self, a: Self.Number) -> Int
 
-  // Returns an x for which a + x * pivot is zero. The pivot's rank is no higher than a's.
+  // Returns an x for which a + x * pivot is zero, or failing that has a lower rank than the pivot.
   canceler(self, a: Self.Number, pivot: Self.Number) -> Self.Number
 
   // Returns the number whose multiples are the x for which x * pivot is zero. In a field, it's
@@ -32,8 +33,22 @@ type General<N> {
   users: List<Set<Size>>,       // For each parameter, the unknowns that may still mention it.
 }
 
+// A solution of the equations, whatever its total. It lists the unknowns that aren't zero.
+pub data Solution<N> { entries: List<Entry<N>>, total: N }
+pub data Entry<N> { unknown: Size, value: N }
+
 // Returns a value for each unknown, or none if there's no solution.
 pub fn solve<A: Arithmetic>(arithmetic: A, system: Shortened) -> List<A.Number>? {
+  solutions = basis(arithmetic, system)
+  solution = try plainest(arithmetic, solutions)
+  var values = List.filled(system.multiplicities.size, arithmetic.of(0))
+  for entry in solution.entries { values[entry.unknown] = entry.value }
+  values
+}
+
+// Returns solutions of the equations, of which every other is a combination. So if any has a
+// nonzero total, one of these has.
+pub fn basis<A: Arithmetic>(arithmetic: A, system: Shortened) -> List<Solution<A.Number>> {
   unknowns = system.multiplicities.size
   var general = General<A.Number> {
     values: List.filled_by(unknowns, at => [Term { parameter: at, factor: arithmetic.of(1) }]),
@@ -46,7 +61,7 @@ pub fn solve<A: Arithmetic>(arithmetic: A, system: Shortened) -> List<A.Number>?
     make_zero(arithmetic, edit general, sum)
   }
 
-  plainest_solution(arithmetic, general, system.multiplicities)
+  by_parameter(arithmetic, general.values, system.multiplicities)
 }
 
 // Returns by how much an equation is out. `factors` has a zero for each parameter, and is left so.
@@ -81,22 +96,29 @@ fn evaluate<A: Arithmetic>(
 }
 
 // Narrows the general solution to the cases in which `sum` is zero.
-fn make_zero<A: Arithmetic>(arithmetic: A, edit general: General<A.Number>, sum: [Term<A.Number>]) {
+fn make_zero<A: Arithmetic>(
+  arithmetic: A,
+  edit general: General<A.Number>,
+  take sum: List<Term<A.Number>>,
+) {
   // The latest parameter is usually in the fewest values.
-  pivot = sum.min_by(term => (arithmetic.rank(term.factor), -term.parameter)) else return
+  while copy sum.min_by(term => (arithmetic.rank(term.factor), -term.parameter)) is some(pivot) {
+    // What the pivot's parameter gains, to cancel the others.
+    var change = sum.filter(term => term.parameter != pivot.parameter)
+    for edit term in change { term.factor = arithmetic.canceler(term.factor, pivot.factor) }
+    sum = add_multiple(arithmetic, sum, change, pivot.factor, _ => {})
 
-  // What the pivot's parameter gains, to become what the others make it plus any freedom it has
-  // left.
-  change = sum.map(term => Term {
-    parameter: term.parameter,
-    factor: if term.parameter == pivot.parameter {
-      arithmetic.subtract(arithmetic.annihilator(pivot.factor), arithmetic.of(1))
-    } else {
-      arithmetic.canceler(term.factor, pivot.factor)
-    },
-  })
+    // If it didn't divide them all, what's left has a better pivot, as in Euclid's algorithm. If it
+    // did, the parameter keeps only the freedom that it has left.
+    if sum.size == 1 {
+      sum.clear()
+      factor = arithmetic.subtract(arithmetic.annihilator(pivot.factor), arithmetic.of(1))
+      at = change.partition_point(term => term.parameter < pivot.parameter)
+      change.insert(at, Term { parameter: pivot.parameter, factor })
+    }
 
-  substitute(arithmetic, edit general, pivot.parameter, change)
+    substitute(arithmetic, edit general, pivot.parameter, change)
+  }
 }
 
 // Adds `change` to a parameter, wherever it's mentioned.
@@ -153,31 +175,40 @@ fn add_multiple<A: Arithmetic>(
   sum
 }
 
-// Setting one parameter to 1 and the rest to 0 gives a solution of the equations, and every
-// solution is a combination of those. So if any has a nonzero total, one of these has. Returns the
-// one with the fewest different values, and then the most zeros.
-fn plainest_solution<A: Arithmetic>(
+// Setting one parameter to 1 and the rest to 0 gives a solution.
+fn by_parameter<A: Arithmetic>(
   arithmetic: A,
-  general: General<A.Number>,
+  take values: List<List<Term<A.Number>>>,
   multiplicities: [Int],
-) -> List<A.Number>? {
-  zero = arithmetic.of(0)
-  var tallies = List.filled(multiplicities.size, Tally<A.Number> { total: zero })
-  for unknown, value in general.values {
+) -> List<Solution<A.Number>> {
+  empty = Solution<A.Number> { entries: [], total: arithmetic.of(0) }
+  var solutions = List.filled(multiplicities.size, empty)
+  for unknown, value in take values {
     multiplicity = arithmetic.of(multiplicities[unknown])
     for term in value {
-      edit tally = tallies[term.parameter]
-      tally.total = arithmetic.add(tally.total, arithmetic.multiply(term.factor, multiplicity))
-      tally.different.add(term.factor)
-      tally.nonzero += 1
+      edit solution = solutions[term.parameter]
+      solution.entries.push(Entry { unknown, value: term.factor })
+      solution.total =
+        arithmetic.add(solution.total, arithmetic.multiply(term.factor, multiplicity))
     }
   }
 
-  best =
-    try tallies.find_min_by(tally => (tally.total == zero, tally.different.size, tally.nonzero))
-  if tallies[best].total == zero { return none }
-  general.values.map(value => factor_of(value, best) else zero)
+  solutions.retain(solution => not solution.entries.is_empty())
+  solutions
 }
 
-// Describes the nonzero values in one parameter's solution.
-type Tally<N: Key> { total: N, different: Set<N> = Set(), nonzero: Int = 0 }
+// Of the solutions whose total isn't zero, returns the one with the fewest different values, and
+// then the most zeros.
+pub fn plainest<A: Arithmetic>(
+  arithmetic: A,
+  solutions: [Solution<A.Number>],
+) -> read Solution<A.Number>? {
+  zero = arithmetic.of(0)
+  best = try solutions.min_by(solution => if solution.total == zero {
+    (true, 0, 0)
+  } else {
+    (false, Set.of(solution.entries.map(entry => entry.value)).size, solution.entries.size)
+  })
+
+  if best.total == zero { none } else { best }
+}

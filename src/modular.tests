@@ -49,7 +49,8 @@ test "each modulus keeps the promises that the solver relies on, for all numbers
     for x in 0..modulus {
       expect multiples.has(x) == (x * pivot % modulus == 0)
       if x != 0 and arithmetic.rank(pivot) <= arithmetic.rank(x) {
-        expect (x + arithmetic.canceler(x, pivot) * pivot) % modulus == 0
+        smallest = List.filled_by(modulus, n => n).first_where(n => (x + n * pivot) % modulus == 0)
+        expect arithmetic.canceler(x, pivot) == smallest
       }
     }
   }
@@ -74,6 +75,33 @@ test "in every modulus, a solution is found whenever elimination says there's on
     expect (solution is none) == model.is_combination(system.multiplicities, factors, modulus)
     if solution is some(values) { expect is_solution(system, values, modulus) }
   }
+
+  smallest =
+    moduli.first_where(modulus => not model.is_combination(system.multiplicities, factors, modulus))
+  expect solve(Shortened(system))?.0 == smallest
+}
+
+expect moduli.all(modulus => common_multiple % modulus == 0)
+
+test "in the common multiple, a pivot that doesn't divide a number leaves one of lower rank" (
+  a: u64,
+  b: u64,
+  scales: [Factor; 2],
+) {
+  arithmetic = Modular { modulus: common_multiple }
+  number = arithmetic.multiply(Int(a % common_multiple), scales[0])
+  pivot = arithmetic.multiply(Int(b % common_multiple), scales[1])
+  if pivot == 0 { return }
+  left = arithmetic.add(number, arithmetic.multiply(arithmetic.canceler(number, pivot), pivot))
+  expect left == number % arithmetic.rank(pivot)
+}
+
+test "an equation is solved in the common multiple though no factor divides the others" {
+  // 6x + 10y + 15z is zero, and so is x + y + z.
+  first = List.filled(6, Size(0)) + List.filled(10, Size(1)) + List.filled(15, Size(2))
+  system = System { equations: [first, [0, 1, 2]], multiplicities: [1, each(1, 2, 31, 33), 1] }
+  expect solve(Shortened(system))?.0
+    == moduli.first_where(m => linear.solve(Modular { modulus: m }, Shortened(system)) is not none)
 }
 
 test "a power of a prime can solve what the prime can't" {

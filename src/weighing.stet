@@ -3,7 +3,7 @@ import big { Integer }
 import ./equations { Shortened, System }
 import ./fractions { Rational }
 import ./linear
-import ./modular { Modular }
+import ./modular
 import ./numbering { Kind, Modulus, Numbering }
 import ./placements { Placement }
 import ./puzzle { Puzzle }
@@ -90,11 +90,9 @@ fn by_equations(puzzle: Puzzle, placements: [Placement], counted: [Counted]) -> 
     )
   }
 
-  for modulus in modular.moduli {
-    solution = linear.solve(Modular { modulus }, system) else continue
+  if modular.solve(system) is some((modulus, solution)) {
     values = solution.map(value => Integer.from_int(value))
     found.push(numbering_from(puzzle, counted, values, :modulo(modulus)))
-    break
   }
 
   // A tie goes to the first, which is exact.
