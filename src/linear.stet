@@ -41,8 +41,17 @@ pub data Entry<N> { unknown: Size, value: N }
 pub fn solve<A: Arithmetic>(arithmetic: A, system: Shortened) -> List<A.Number>? {
   solutions = basis(arithmetic, system)
   solution = try plainest(arithmetic, solutions)
+  all_values(arithmetic, solution.entries, system)
+}
+
+// Fills in a zero for each unknown that has no entry.
+pub fn all_values<A: Arithmetic>(
+  arithmetic: A,
+  entries: [Entry<A.Number>],
+  system: Shortened,
+) -> List<A.Number> {
   var values = List.filled(system.multiplicities.size, arithmetic.of(0))
-  for entry in solution.entries { values[entry.unknown] = entry.value }
+  for entry in entries { values[entry.unknown] = entry.value }
   values
 }
 

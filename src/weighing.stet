@@ -1,8 +1,7 @@
 // Looks for a numbering that rules out every tiling, and prefers one that's easy to read.
 import big { Integer }
 import ./equations { Shortened, System }
-import ./fractions { Rational }
-import ./linear
+import ./exact { Remainders }
 import ./modular
 import ./numbering { Kind, Modulus, Numbering }
 import ./placements { Placement }
@@ -17,12 +16,12 @@ pub fn find_numbering(puzzle: Puzzle, placements: [Placement]) -> Numbering? {
   // left out have to cover zero, so "up to" counts are only any use if every copy is needed.
   if by_equations(puzzle, placements, counted: []) is some(numbering) { return numbering }
   counted = counted_pieces(puzzle)
-  exact = counted.filter(each => each.is_exact)
-  if not exact.is_empty() and by_equations(puzzle, placements, exact) is some(numbering) {
+  required = counted.filter(each => each.is_exact)
+  if not required.is_empty() and by_equations(puzzle, placements, required) is some(numbering) {
     return numbering
   }
 
-  if exact.size == counted.size or not supply.needs_every_copy(puzzle) { return none }
+  if required.size == counted.size or not supply.needs_every_copy(puzzle) { return none }
   by_equations(puzzle, placements, counted)
 }
 
@@ -77,26 +76,21 @@ pub fn counted_pieces(puzzle: Puzzle) -> List<Counted> {
 
 fn by_equations(puzzle: Puzzle, placements: [Placement], counted: [Counted]) -> Numbering? {
   system = Shortened(equations_for(puzzle, placements, counted))
-  var found = List<Numbering>()
-  if linear.solve(Rational {}, system) is some(solution) {
-    values = fractions.to_whole_numbers(solution)
-    numbering = numbering_from(puzzle, counted, values, :exact)
-    found.push(
-      if numbering.excess(puzzle).negative {
-        numbering_from(puzzle, counted, values.map(value => value.neg()), :exact)
-      } else {
-        numbering
-      }
-    )
-  }
-
+  remainders = Remainders(system)
+  var found: Numbering? = none
   if modular.solve(system) is some((modulus, solution)) {
     values = solution.map(value => Integer.from_int(value))
-    found.push(numbering_from(puzzle, counted, values, :modulo(modulus)))
+    found = numbering_from(puzzle, counted, values, :modulo(modulus))
+
+    // The one with fewer different weights is printed, and a tie goes to the exact one.
+    rival = remainders.preview() else return found
+    if Set.of(solution[counted.size..]).size < Set.of(rival[counted.size..]).size { return found }
   }
 
-  // A tie goes to the first, which is exact.
-  found.min_by(numbering => Set.of(numbering.weights.values()).size)
+  values = remainders.solve() else return found
+  numbering = numbering_from(puzzle, counted, values, :exact)
+  if not numbering.excess(puzzle).negative { return numbering }
+  numbering_from(puzzle, counted, values.map(value => value.neg()), :exact)
 }
 
 // The unknowns are minus the share of each counted piece, and then the weight of each square.
