@@ -13,6 +13,11 @@ pub type SearchEnd = exhausted | stopped(Int)  // This has the steps that were t
 pub type HuntEnd = not_found | gave_up
 pub type Answer = impossible(Numbering) | tiled(List<Placement>) | unknown(SearchEnd, HuntEnd)
 
+// If a piece has this many squares, a search comes before the equations. It may do this much work
+// for each square of each placement, which takes about as long as checking a proof.
+const large_piece = 100
+const early_work = 50
+
 // What has to be true of an answer before it's shown. "Unknown" asserts nothing.
 pub spec fn is_right(puzzle: Puzzle, answer: Answer) -> Bool {
   match answer {
@@ -51,18 +56,11 @@ pub fn solve(puzzle: Puzzle, limit: Limit) -> Answer {
   }
 
   listed = placements.distinct(puzzle)
-  if weighing.find_numbering(puzzle, listed) is some(found) { return impossible(puzzle, found) }
+  if weighing.at_a_glance(puzzle, listed) is some(found) { return impossible(puzzle, found) }
+  if early_tiling(puzzle, listed, limit) is some(tiles) { return tiled(puzzle, tiles) }
+  if weighing.by_solving(puzzle, listed) is some(found) { return impossible(puzzle, found) }
   search_end: SearchEnd = match search.find_tiling(puzzle, listed, limit) {
-    :found(tiles) => {
-      if not tiling.check(puzzle, tiles) { panic("the search's placements aren't a tiling") }
-      prove every other: Numbering {
-        if is_proof(puzzle, other) { not is_tiling(puzzle, tiles) }
-      } by {
-        rules_out_tilings(puzzle, other, tiles)
-      }
-
-      return :tiled(tiles)
-    }
+    :found(tiles) => return tiled(puzzle, tiles)
     :exhausted => :exhausted
     :stopped(steps) => :stopped(steps)
   }
@@ -83,6 +81,30 @@ pub fn solve(puzzle: Puzzle, limit: Limit) -> Answer {
     :not_found => :unknown(search_end, :not_found)
     :gave_up => :unknown(search_end, :gave_up)
   }
+}
+
+// Large pieces make the equations slow to solve, and often tile the board in a few steps. So they
+// get a short search first, which can only find the tiling that the full search would.
+fn early_tiling(puzzle: Puzzle, listed: [Placement], limit: Limit) -> List<Placement>? {
+  if puzzle.pieces.all(piece => piece.shape.size < large_piece) { return none }
+  squares = listed.sum(placement => puzzle.pieces[placement.piece].shape.size)
+  work = min(early_work * squares, limit.work)
+  :found(tiles) = search.find_tiling(puzzle, listed, Limit { ..limit, work }) else return none
+  tiles
+}
+
+fn tiled(puzzle: Puzzle, take tiles: List<Placement>) -> Answer {
+  claim result is :tiled(checked) and is_tiling(puzzle, checked)
+  claim has_no_at_most_proof(puzzle)
+
+  if not tiling.check(puzzle, tiles) { panic("the search's placements aren't a tiling") }
+  prove every other: Numbering {
+    if is_proof(puzzle, other) { not is_tiling(puzzle, tiles) }
+  } by {
+    rules_out_tilings(puzzle, other, tiles)
+  }
+
+  :tiled(tiles)
 }
 
 fn impossible(puzzle: Puzzle, take found: Numbering) -> Answer {

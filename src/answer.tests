@@ -15,6 +15,15 @@ test "with no proof and no tiling, the answer is unknown" {
   expect answer_to(rectangle(3, 5) + "piece U\n#.#\n###") is :unknown(:exhausted, :not_found)
 }
 
+test "large pieces are tiled before the equations are solved, but only within the steps given" {
+  puzzle = reader.read(rectangle(20, 20) + "piece big\n" + "##########\n".repeat(10))
+  listed = placements.distinct(puzzle)
+  tiles = early_tiling(puzzle, listed, Limit { steps: 4 }) else panic("there's a tiling")
+  expect search.find_tiling(puzzle, listed, Limit { steps: 4 }) == :found(tiles)
+  expect solve(puzzle, Limit { steps: 4 }) == :tiled(tiles)
+  expect solve(puzzle, Limit { steps: 3 }) is :unknown(:stopped(3), _)
+}
+
 test "one numbering has to rule out every count of an 'up to' piece" {
   text = rectangle(5, 6) + "piece L\n###\n#\n"
   expect answer_to(text + each("", "piece dot x1\n#")) is :impossible(_)
@@ -28,7 +37,8 @@ test "an 'at most' proof is given however the search ended" {
 
 test "an 'at most' proof never displaces another" (small: SmallPuzzle) {
   puzzle = small.puzzle()
-  found = weighing.find_numbering(puzzle, placements.distinct(puzzle)) else return
+  listed = placements.distinct(puzzle)
+  found = weighing.at_a_glance(puzzle, listed) else weighing.by_solving(puzzle, listed) else return
   expect solve(puzzle, Limit { steps: 1000 }) == :impossible(found)
 }
 

@@ -181,7 +181,9 @@ test "no number goes beyond 50 on a rectangle up to 10 by 10 with one small piec
       copies = max(rows * columns / drawing.count("#"), 1)
       for count in ["", "x{copies}", "x<={copies}"] {
         puzzle = reader.read(rectangle(rows, columns) + "piece P {moves} {count}\n{drawing}")
-        if weighing.find_numbering(puzzle, placements.distinct(puzzle)) is not none { continue }
+        listed = placements.distinct(puzzle)
+        if weighing.at_a_glance(puzzle, listed) is not none { continue }
+        if weighing.by_solving(puzzle, listed) is not none { continue }
         if weights_for(puzzle) is some(weights) { expect largest(weights) is some(1..=50) }
       }
     }

@@ -118,18 +118,19 @@ fn Options.new(puzzle: Puzzle, placements: [Placement]) -> Options {
   }
 
   for option, placement in placements {
-    squares = placement.positions(puzzle)
-    for square in squares { options.by_square[square].push(option) }
     options.by_piece[placement.piece].push(option)
-    options.all.push(Option { piece: placement.piece, squares })
+    options.all.push(Option { piece: placement.piece, squares: placement.positions(puzzle) })
   }
 
   // Among pieces with the same kind of supply, larger ones are tried first.
-  for edit list in options.by_square {
-    list.sort_by(option => {
-      piece = puzzle.pieces[placements[option].piece]
-      (turn_for(piece.supply), -piece.shape.size)
-    })
+  order = List.filled_by(puzzle.pieces.size, piece => piece).sorted_by(piece => {
+    (turn_for(puzzle.pieces[piece].supply), -puzzle.pieces[piece].shape.size)
+  })
+
+  for piece in order {
+    for option in options.by_piece[piece] {
+      for square in options.all[option].squares { options.by_square[square].push(option) }
+    }
   }
 
   options

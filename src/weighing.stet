@@ -8,10 +8,12 @@ import ./placements { Placement }
 import ./puzzle { Puzzle }
 import ./supply
 
-pub fn find_numbering(puzzle: Puzzle, placements: [Placement]) -> Numbering? {
-  if by_area(puzzle) is some(numbering) { return numbering }
-  if by_unreached_square(puzzle, placements) is some(numbering) { return numbering }
+// Returns a numbering that needs no equations. One of these is preferred to any other.
+pub fn at_a_glance(puzzle: Puzzle, placements: [Placement]) -> Numbering? {
+  by_area(puzzle) else by_unreached_square(puzzle, placements)
+}
 
+pub fn by_solving(puzzle: Puzzle, placements: [Placement]) -> Numbering? {
   // It's simpler for every piece to cover zero, so the counts are a last resort. Copies that may be
   // left out have to cover zero, so "up to" counts are only any use if every copy is needed.
   if by_equations(puzzle, placements, counted: []) is some(numbering) { return numbering }

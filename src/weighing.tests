@@ -4,6 +4,10 @@ import ./model { SmallPuzzle, rectangle, tetrominoes }
 import ./puzzle { Piece }
 import ./reader
 
+fn find_numbering(puzzle: Puzzle, listed: [Placement]) -> Numbering? {
+  at_a_glance(puzzle, listed) else by_solving(puzzle, listed)
+}
+
 fn find(puzzle: Puzzle) -> Numbering? { find_numbering(puzzle, placements.distinct(puzzle)) }
 
 // Returns a valid numbering's modulus, or 0 if it's exact, and the different weights that it uses.
