@@ -16,7 +16,7 @@ pub type Answer = impossible(Numbering) | tiled(List<Placement>) | unknown(Searc
 // If a piece has this many squares, a search comes before the equations. It may do this much work
 // for each square of each placement, which takes about as long as checking a proof.
 const large_piece = 100
-const early_work = 50
+const early_work = 100
 
 // What has to be true of an answer before it's shown. "Unknown" asserts nothing.
 pub spec fn is_right(puzzle: Puzzle, answer: Answer) -> Bool {

@@ -1,5 +1,6 @@
 // A bounded search for a tiling. It always covers the square with the fewest options next, and
 // backs up at a dead end.
+import ./option_set { Batch, OptionSet }
 import ./placements { Placement }
 import ./puzzle { Puzzle, Supply }
 
@@ -12,25 +13,33 @@ pub type Outcome = found(List<Placement>) | exhausted | stopped(Int)
 pub data Limit { steps: Int, work: Int = Int.max_value() }
 
 // This is enough work for any search that ends within ten seconds.
-pub const default_limit = Limit { steps: 1_000_000, work: 12_000_000_000 }
+pub const default_limit = Limit { steps: 1_000_000, work: 24_000_000_000 }
 
-// A placement, with its squares as positions on the board. Options go by their place in the list.
-data Option { piece: Size, squares: List<Size> }
+// A placement, whose squares are at the positions `anchor + offset` on the board. Neighbors mostly
+// have the same offsets, and sharing them keeps large pieces in the processor's cache.
+data Option { piece: Size, anchor: Size, offsets: Frozen<List<Int>> }
 
-// What doesn't change during a search.
-type Options { all: List<Option>, by_square: List<List<Size>>, by_piece: List<List<Size>> }
+// What doesn't change during a search. Options go by their place in the list, which is the order
+// that they're tried in.
+type Options {
+  all: List<Option>,
+  placements: List<Placement>,  // One for each option.
+  by_square: List<OptionSet>,
+  by_piece: List<OptionSet>,
+}
 
 type BlockBits = Int where 0 <= it < 32
 
 type State {
   is_covered: List<Bool>,
-  is_open: List<Bool>,  // Whether each option could still be laid.
+  open: List<u64>,  // A bit for each option that could still be laid.
   open_at_square: List<Int>,
   open_for_piece: List<Int>,
   copies_left: List<Int?>,
-  is_required: List<Bool>,  // Whether all of each piece's copies have to be laid.
-  spare_area: Int,          // The bare squares that the remaining required copies won't need.
-  closed: List<Size> = [],  // The options that were closed, in order, to undo that.
+  is_required: List<Bool>,   // Whether all of each piece's copies have to be laid.
+  spare_area: Int,           // The bare squares that the remaining required copies won't need.
+  closed: List<Batch> = [],  // The options that were closed, in order, to undo that.
+  undo: List<Undo> = [],     // One for each piece that's laid.
   // A step changes few squares, so each block of 2^block_bits squares remembers its tightest.
   tightest_by_block: List<Tightest>,
   is_stale: List<Bool>,  // Whether each block has changed since it was looked at.
@@ -38,11 +47,15 @@ type State {
   work: Int = 0,  // Each loop over options, squares or pieces adds to this.
 }
 
+// If a step closes many options, it's quicker to put the old counts back than to count again.
+type Undo { closed_before: Size, counts: Counts? }
+type Counts { at_square: List<Int>, for_piece: List<Int> }
+
 // Of some squares, the first bare one with the fewest open options. It's none if all are covered.
 data Tightest { square: Size? = none, open: Int = Int.max_value() }
 
 // The options for one square. Those before `next` have been tried, and the last of them is laid.
-type Choice { options: List<Size>, next: Size = 0, closed_before: Size }
+type Choice { options: List<Size>, next: Size = 0 }
 
 pub fn find_tiling(puzzle: Puzzle, placements: [Placement], limit: Limit) -> Outcome {
   spare_area = area_beyond_counts(puzzle) else return :exhausted
@@ -55,10 +68,9 @@ pub fn find_tiling(puzzle: Puzzle, placements: [Placement], limit: Limit) -> Out
       // This is a dead end.
     } else if state.tightest_square() is some(square) {
       state.work += options.by_square[square].size
-      open = options.by_square[square].filter(option => state.is_open[option])
-      choices.push(Choice { options: open, closed_before: state.closed.size })
+      choices.push(Choice { options: state.open_in(options.by_square[square]) })
     } else {
-      return :found(choices.map(choice => placements[choice.options[choice.next - 1]]))
+      return :found(choices.map(choice => options.placements[choice.options[choice.next - 1]]))
     }
 
     option = back_up(edit state, edit choices, options) else return :exhausted
@@ -95,10 +107,7 @@ pub fn has_too_few_squares(puzzle: Puzzle) -> Bool {
 // Takes up pieces until some choice has an option left to try, and returns that option.
 fn back_up(edit state: State, edit choices: List<Choice>, options: Options) -> Size? {
   while edit choices.last() is some(choice) {
-    if choice.next > 0 {
-      state.take_up(options, choice.options[choice.next - 1], choice.closed_before)
-    }
-
+    if choice.next > 0 { state.take_up(options, choice.options[choice.next - 1]) }
     if choice.options.get(choice.next) is some(option) {
       choice.next += 1
       return option
@@ -111,26 +120,27 @@ fn back_up(edit state: State, edit choices: List<Choice>, options: Options) -> S
 }
 
 fn Options.new(puzzle: Puzzle, placements: [Placement]) -> Options {
+  // Among pieces with the same kind of supply, larger ones are tried first.
+  turns = puzzle.pieces.map(piece => (turn_for(piece.supply), -piece.shape.size))
   var options = Options {
     all: [],
-    by_square: List.filled(puzzle.board.size, List<Size>()),
-    by_piece: List.filled(puzzle.pieces.size, List<Size>()),
+    placements: placements.sorted_by(placement => turns[placement.piece]),
+    by_square: List.filled(puzzle.board.size, OptionSet()),
+    by_piece: List.filled(puzzle.pieces.size, OptionSet()),
   }
 
-  for option, placement in placements {
-    options.by_piece[placement.piece].push(option)
-    options.all.push(Option { piece: placement.piece, squares: placement.positions(puzzle) })
-  }
-
-  // Among pieces with the same kind of supply, larger ones are tried first.
-  order = List.filled_by(puzzle.pieces.size, piece => piece).sorted_by(piece => {
-    (turn_for(puzzle.pieces[piece].supply), -puzzle.pieces[piece].shape.size)
-  })
-
-  for piece in order {
-    for option in options.by_piece[piece] {
-      for square in options.all[option].squares { options.by_square[square].push(option) }
+  for option, placement in options.placements {
+    squares = placement.positions(puzzle)
+    for square in squares { options.by_square[square].add(option) }
+    options.by_piece[placement.piece].add(option)
+    offsets = squares.map(square => square - squares[0])
+    kept = if options.all.last() is some(last) and last.offsets[..] == offsets[..] {
+      last.offsets
+    } else {
+      Frozen.of(offsets)
     }
+
+    options.all.push(Option { piece: placement.piece, anchor: squares[0], offsets: kept })
   }
 
   options
@@ -150,9 +160,9 @@ fn State.new(puzzle: Puzzle, options: Options, spare_area: Int) -> State {
   blocks = (puzzle.board.size >> block_bits) + 1
   State {
     is_covered: List.filled(puzzle.board.size, false),
-    is_open: List.filled(options.all.size, true),
-    open_at_square: options.by_square.map(list => Int(list.size)),
-    open_for_piece: options.by_piece.map(list => Int(list.size)),
+    open: List.filled(options.all.size.ceil_div(64), u64.max_value()),
+    open_at_square: options.by_square.map(set => set.size),
+    open_for_piece: options.by_piece.map(set => set.size),
     copies_left: puzzle.pieces.map(piece => piece.supply.count().map(copies => Int(copies))),
     is_required: puzzle.pieces.map(piece => piece.supply is :exactly(_)),
     spare_area,
@@ -200,61 +210,84 @@ fn State.tightest_in(self, block: Size) -> Tightest {
   tightest
 }
 
+fn State.open_in(self, set: OptionSet) -> List<Size> {
+  var found = List<Size>()
+  for Batch { word, bits } in set.batches {
+    Batch { word, bits: bits & @open[word] }.each_option(option => found.push(option))
+  }
+
+  found
+}
+
 fn State.lay(edit self, options: Options, laid: Size) {
-  Option { piece, squares } = options.all[laid]
-  closed_before = @closed.size
-  for square in squares {
-    @is_covered[square] = true
-    @close(options, options.by_square[square])
+  Option { piece, anchor, offsets } = options.all[laid]
+  var undo = Undo { closed_before: @closed.size, counts: none }
+  for offset in offsets {
+    @is_covered[anchor + offset] = true
+    @close(options.by_square[anchor + offset])
   }
 
   if edit @copies_left[piece] is some(left) {
     left -= 1
-    if left == 0 { @close(options, options.by_piece[piece]) }
+    if left == 0 { @close(options.by_piece[piece]) }
   }
 
-  if not @is_required[piece] { @spare_area -= squares.size }
-  @mark_stale(options, closed_before)
+  if not @is_required[piece] { @spare_area -= offsets.size }
+  closed = @closed[undo.closed_before..].sum(batch => Int(batch.bits.count_ones()))
+  if closed > @is_covered.size / 16 {
+    undo.counts = Counts { at_square: copy @open_at_square, for_piece: copy @open_for_piece }
+  }
+
+  @recount(options, undo, -1)
+  @undo.push(undo)
 }
 
-fn State.take_up(edit self, options: Options, laid: Size, closed_before: Size) {
-  Option { piece, squares } = options.all[laid]
-  for square in squares { @is_covered[square] = false }
+fn State.take_up(edit self, options: Options, laid: Size) {
+  Option { piece, anchor, offsets } = options.all[laid]
+  for offset in offsets { @is_covered[anchor + offset] = false }
   if edit @copies_left[piece] is some(left) { left += 1 }
-  if not @is_required[piece] { @spare_area += squares.size }
-  @mark_stale(options, closed_before)
-  while @closed.size > closed_before and @closed.pop() is some(option) {
-    @is_open[option] = true
-    @count(options.all[option], 1)
+  if not @is_required[piece] { @spare_area += offsets.size }
+  var undo = @undo.pop() else panic("a piece is laid")
+  if undo.counts.take() is some(counts) {
+    Counts { at_square, for_piece } = take counts
+    @open_at_square = at_square
+    @open_for_piece = for_piece
+    @is_stale.fill(true)
+  } else {
+    @recount(options, undo, 1)
+  }
+
+  for batch in @closed[undo.closed_before..] { @open[batch.word] |= batch.bits }
+  @closed.truncate(undo.closed_before)
+}
+
+fn State.close(edit self, set: OptionSet) {
+  @work += set.size
+  for Batch { word, bits } in set.batches {
+    closing = bits & @open[word]
+    if closing == 0 { continue }
+    @open[word] ^= closing
+    @closed.push(Batch { word, bits: closing })
   }
 }
 
-fn State.close(edit self, options: Options, which: [Size]) {
-  @work += which.size
-  for option in which {
-    if not @is_open[option] { continue }
-    @is_open[option] = false
-    @closed.push(option)
-    @count(options.all[option], -1)
-  }
-}
-
-fn State.count(edit self, option: Option, change: Int) {
-  @work += 1 + 2 * option.squares.size
-  @open_for_piece[option.piece] += change
-  for square in option.squares { @open_at_square[square] += change }
-}
-
-// Marks the blocks under the options that a step closed, which include the one that it laid.
-fn State.mark_stale(edit self, options: Options, closed_before: Size) {
-  // With many pieces on a small board, it's quicker to look at every square again.
-  if @closed.size - closed_before > @is_covered.size / 16 {
-    for edit is_stale in @is_stale { is_stale = true }
-    return
-  }
-
-  for option in @closed[closed_before..] {
-    @work += options.all[option].squares.size
-    for square in options.all[option].squares { @is_stale[square >> @block_bits] = true }
+// Changes the counts for the options that a step closed, which include the one that it laid, and
+// marks the blocks under them.
+fn State.recount(edit self, options: Options, undo: Undo, change: Int) {
+  // If it closed many, it's quicker to look at every square again.
+  are_many = undo.counts is not none
+  if are_many { @is_stale.fill(true) }
+  for at in undo.closed_before..@closed.size {
+    (copy @closed[at]).each_option(option => {
+      Option { piece, anchor, offsets } = options.all[option]
+      @open_for_piece[piece] += change
+      for offset in offsets { @open_at_square[anchor + offset] += change }
+      if are_many {
+        @work += 2 + 4 * offsets.size
+      } else {
+        @work += 1 + 3 * offsets.size
+        for offset in offsets { @is_stale[(anchor + offset) >> @block_bits] = true }
+      }
+    })
   }
 }

@@ -111,26 +111,30 @@ test "a counted piece that fits nowhere ends the search before it starts" {
   expect outcome(rectangle(1, 6) + "piece dot\n#\npiece box x1\n##\n##", 0) is :exhausted
 }
 
+fn Option.squares(self) -> List<Size> { @offsets.map(offset => Size(@anchor + offset)) }
+
 // Works out the state again from the pieces that are laid, and compares it.
 fn check_state(puzzle: Puzzle, options: Options, edit state: State, laid: [Size]) {
   tiles = laid.map(option => options.all[option])
-  covered = tiles.flat_map(tile => tile.squares)
+  covered = tiles.flat_map(tile => tile.squares())
   left = List.filled_by(puzzle.pieces.size, index => match puzzle.pieces[index].supply {
     :unlimited => none
     :exactly(copies) | :up_to(copies) => some(copies - tiles.count(tile => tile.piece == index))
   })
 
   is_open = options.all.map(
-    option => left[option.piece] != 0 and not option.squares.any(square => covered.has(square))
+    option => left[option.piece] != 0 and not option.squares().any(square => covered.has(square))
   )
 
-  var at_square = List.filled(puzzle.board.size, 0), for_piece = List.filled(left.size, 0)
+  var open_by_square = List.filled(puzzle.board.size, List<Size>())
+  var for_piece = List.filled(left.size, 0)
   for index, option in options.all {
     if not is_open[index] { continue }
     for_piece[option.piece] += 1
-    for square in option.squares { at_square[square] += 1 }
+    for square in option.squares() { open_by_square[square].push(index) }
   }
 
+  at_square = open_by_square.map(open => Int(open.size))
   var needed = 0, lacks_places = false
   for index, piece in puzzle.pieces {
     if piece.supply is not :exactly(_) { continue }
@@ -139,7 +143,8 @@ fn check_state(puzzle: Puzzle, options: Options, edit state: State, laid: [Size]
   }
 
   expect state.is_covered == List.filled_by(puzzle.board.size, square => covered.has(square))
-  expect state.is_open == is_open and state.copies_left == left
+  expect options.by_square.map(set => state.open_in(set)) == open_by_square
+  expect state.copies_left == left
   expect state.open_at_square == at_square and state.open_for_piece == for_piece
   expect state.spare_area == puzzle.board.size - covered.size - needed
   expect state.is_short_of_room() == (lacks_places or needed > puzzle.board.size - covered.size)
@@ -153,21 +158,19 @@ type Move = lay(u8) | take_up
 fn check_moves(puzzle: Puzzle, moves: [Move]) {
   options = Options(puzzle, placements.distinct(puzzle))
   var state = State(puzzle, options, area_beyond_counts(puzzle) else return)
-  var laid = List<(Size, Size)>()  // Each option, and how many were closed before it.
+  var laid = List<Size>()
   for move in moves {
-    open = List.filled_by(options.all.size, at => Size(at)).filter(at => state.is_open[at])
+    open = options.by_piece.flat_map(set => state.open_in(set))
     match move {
       :lay(choice) => if not open.is_empty() {
         option = open[Int(choice) % open.size]
-        laid.push((option, state.closed.size))
+        laid.push(option)
         state.lay(options, option)
       }
-      :take_up => if laid.pop() is some((option, closed_before)) {
-        state.take_up(options, option, closed_before)
-      }
+      :take_up => if laid.pop() is some(option) { state.take_up(options, option) }
     }
 
-    check_state(puzzle, options, edit state, laid.map(entry => entry.0))
+    check_state(puzzle, options, edit state, laid)
   }
 }
 
