@@ -24,7 +24,7 @@ So the pieces of any tiling would total 0.
 But the board totals 2.
 ```
 
-The weights are solved for in exact fractions, which are then scaled to whole numbers, and modulo each prime or power of a prime up to 32. examples/ also has two modular proofs, and a puzzle that can be tiled.
+The weights are solved for exactly, in fractions that are scaled to whole numbers, and modulo each prime or power of a prime up to 32. examples/ also has two modular proofs, and a puzzle that can be tiled.
 
 ## "At most" proofs
 
@@ -47,7 +47,7 @@ But the board totals 3.
 A piece with no count covers at most 0. A counted piece's limit is the most that it covers anywhere, which may be negative if its count is exact. The board totals more than the counts times their limits, and the difference is its *lead*. Such a proof is only given where there's no other, and the search found no tiling.
 
 - **If counting squares will do,** on a board of any size, every square gets 1 where the whole supply is smaller than the board, and -1 where the exactly counted pieces alone are larger.
-- **Otherwise, on up to 150 squares,** it's always found if there is one. You get the numbering whose numbers, added up without their signs and divided by the lead, come to the least. If that has a number beyond 20, either side of zero, you get one with smaller numbers instead, if any is found. On a rectangle up to 10 by 10 with one tromino, tetromino or pentomino, no number goes beyond 50, and the answer takes under a second. Many pieces take longer, up to 20 seconds for the 108 heptominoes with counts.
+- **Otherwise, on up to 150 squares,** it's always found if there is one. You get the numbering whose numbers, added up without their signs and divided by the lead, come to the least. If that has a number beyond 20, either side of zero, you get one with smaller numbers instead, if any is found. On a rectangle up to 10 by 10 with one tromino, tetromino or pentomino, no number goes beyond 50, and the answer takes under a second. Many pieces with "up to" counts take longer: about 10 seconds for the 108 heptominoes, and 40 for the 369 octominoes.
 - **On a larger board,** the hunt looks for any numbering with small numbers, and may miss one. It gives up after a fixed amount of work, which is the same on every run and adds no more than about ten seconds. "Unknown" then says that it gave up. S tetrominoes on 20 by 20 are proved at once, and on 1,000 by 1,000 the hunt adds five seconds. On a board much larger than that, it gives up without starting.
 
 ## "Up to" so many copies
@@ -110,11 +110,15 @@ piece domino
     ./wont-tile --placements examples/tetrominoes.txt
     ./wont-tile --steps 5000 < examples/pentominoes.txt
 
-`--placements` also prints every placement, with its sum if there's a proof. `--steps` is how many pieces the search may lay before it gives up, however long that takes. Without it, the search stops after a million steps or 12 billion units of work, whichever comes first. A unit is about one look at a square or a placement, so that takes 10 to 15 seconds, and ends at the same step on every run. "Unknown" gives the steps that were taken.
+`--placements` also prints every placement, with its sum if there's a proof. `--steps` is how many pieces the search may lay before it gives up, however long that takes. Without it, the search stops after a million steps or 24 billion units of work, whichever comes first. A unit is about one look at a square or a placement, so that takes 5 to 15 seconds, and ends at the same step on every run. "Unknown" gives the steps that were taken.
 
 It exits with 0 for a proof or a tiling, 1 for unknown, 2 for bad input, and 3 if the output couldn't be written. A closed pipe, as with `| head`, gives 141.
 
-Most hand-drawn puzzles take well under a second, and a 1,000 by 1,000 chessboard takes five to ten seconds. `--steps` doesn't bound the solver. A large, scattered piece can keep it busy for four minutes or more on a 40 by 40 board, and the 369 octominoes take it a minute. Steps are slower with many pieces or large ones, and on a huge board whenever the last copy of a counted piece is laid, so a million of them can take over ten minutes.
+Most hand-drawn puzzles take well under a second, and a 1,000 by 1,000 chessboard takes about five seconds. A few large pieces, such as 25 by 40 rectangles on 100 by 90 or a jigsaw of four, take about a second. A puzzle that uses up both the search's work and the hunt's takes about 25 seconds. These can take longer:
+
+- **A large `--steps`.** Steps are slower with many pieces or large ones, and on a huge board whenever the last copy of a counted piece is laid. A million of them can take minutes.
+- **The solver,** which has no bound. A jigsaw of four pieces that don't fit takes up to ten seconds on 40 by 40, and half a minute on 60 by 60. If a piece has 100 squares or more, a short search comes first, so a jigsaw that fits seldom gets that far. If one does, as with `--steps 0`, and its pieces are `fixed`, the fractions can take many minutes.
+- **Millions of placements.** The 12 pentominoes on 500 by 500 take about 20 seconds and 3 GB, just to count squares.
 
 ## What's proved
 
@@ -146,10 +150,12 @@ That no "at most" numbering is missed on up to 150 squares is checked on every r
 
 - Reading the drawings, and refusing a mistake. Generated puzzles are written out in several layouts and read back.
 - Printing the answer. The tests read back a proof with its working, a tiling with its key, and the list of placements with its sums, and check them against a separate model of the rules.
-- That a numbering is found whenever there's one in the arithmetic that's tried. Each modulus has a puzzle that needs it. The solver is compared with plain elimination in every modulus, with a very large prime standing for fractions, and with trying all values in five small moduli.
+- That a numbering is found whenever there's one in the arithmetic that's tried. Each modulus has a puzzle that needs it. The solver is compared with plain elimination in every modulus, with a very large prime standing for fractions, and with trying all values in five small moduli. Its shortcut to whole numbers is compared with solving in fractions.
+- That a puzzle whose every copy is needed gets the numbering that exact counts would, and when the line that says so is printed.
 - Which numbering is printed when there are several. An "at most" one counts squares where it can, and is otherwise compared with all those whose numbers add up to 4 or less without their signs, on small puzzles.
 - That an "at most" numbering has no common factor, that each counted piece reaches its limit unless that's an "up to" piece's 0, and that the numbers stay within 50 on every one of the rectangles above.
 - That the hunt comes to an answer on up to 150 squares, what it finds on larger boards, and that it gives up when its work is spent. Its times were measured by hand.
 - That the search keeps to its limits on steps and work, reports the steps that it took, and finds a tiling if there's one and it has enough steps. This is compared with trying everything, and tried on boards that were cut into their pieces.
 - That a step of the search stays quick on a huge board, unless it lays a counted piece's last copy, and that a square that no piece reaches is found quickly.
+- That large pieces, many pieces and a few counted ones are answered within a minute. The scripts in test/ time that, and slow/long_searches.py, which `stet test` doesn't run, tries more of them.
 - The options and the exit codes.

@@ -14,7 +14,7 @@ pub type HuntEnd = not_found | gave_up
 pub type Answer = impossible(Numbering) | tiled(List<Placement>) | unknown(SearchEnd, HuntEnd)
 
 // If a piece has this many squares, a search comes before the equations. It may do this much work
-// for each square of each placement, which takes about as long as checking a proof.
+// for each square of each placement, which takes about as long as listing and checking them.
 const large_piece = 100
 const early_work = 100
 

@@ -8,11 +8,11 @@ import ./puzzle { Puzzle, Supply }
 pub type Outcome = found(List<Placement>) | exhausted | stopped(Int)
 
 // A step is laying one piece, whether or not it's taken up again. Some steps take a thousand times
-// as long as others, so only a limit on work bounds the wait. A unit of work is about the time that
-// it takes to look at one option or square, which is roughly a nanosecond.
+// as long as others, so only a limit on work bounds the wait. A unit of work is about one option
+// or square that a step has to deal with, and takes half a nanosecond or less.
 pub data Limit { steps: Int, work: Int = Int.max_value() }
 
-// This is enough work for any search that ends within ten seconds.
+// This much work takes 5 to 15 seconds. With less, some tilings that users rely on would be lost.
 pub const default_limit = Limit { steps: 1_000_000, work: 24_000_000_000 }
 
 // A placement, whose squares are at the positions `anchor + offset` on the board. Neighbors mostly
@@ -44,7 +44,7 @@ type State {
   tightest_by_block: List<Tightest>,
   is_stale: List<Bool>,  // Whether each block has changed since it was looked at.
   block_bits: BlockBits,
-  work: Int = 0,  // Each loop over options, squares or pieces adds to this.
+  work: Int = 0,  // Anything that a step does for each option, square or piece has to add to this.
 }
 
 // If a step closes many options, it's quicker to put the old counts back than to count again.
@@ -283,6 +283,7 @@ fn State.recount(edit self, options: Options, undo: Undo, change: Int) {
       @open_for_piece[piece] += change
       for offset in offsets { @open_at_square[anchor + offset] += change }
       if are_many {
+        // This pays for taking the piece up too, which won't come here.
         @work += 2 + 4 * offsets.size
       } else {
         @work += 1 + 3 * offsets.size
