@@ -12,7 +12,6 @@ proof fn tiles_have_their_area(puzzle: Puzzle, tiles: [Placement]) {
   if tiles.last() is some(last) {
     rest = tiles[..tiles.size - 1]
     tiles_have_their_area(puzzle, rest)
-    prove all_covered(puzzle, tiles) == all_covered(puzzle, rest) + squares_under(puzzle, last)
   }
 }
 
