@@ -1,7 +1,7 @@
 # Notes
 
 ## Open questions
-None.
+- May the solver ever give up? Rule 5 says no, so it outranks the aim of half a minute where they clash. That's on jigsaws of more than about 60 by 60 that don't fit, and on large `fixed` pieces that fit but that the short first search doesn't tile, as with `--steps 0`.
 
 ## Rules that must always hold
 1. If I'm told that my board can't be tiled, it really can't, whichever kind of proof I'm shown, and however few copies of an "up to" piece are used.
@@ -18,7 +18,7 @@ None.
 ## Other rules
 - `x3` means exactly three copies, `x<=3` means none to three, and no count means any number. A piece takes one count at most.
 - In an exact or modular numbering, only a piece with an exact count may cover a fixed number other than zero. An "up to" piece covers zero, since a tiling may leave copies out.
-- The exception is where every copy is needed: every piece has a count, and all the copies have exactly as many squares as the board. If there's no other exact or modular numbering, the puzzle gets the one that exact counts would. Just these proofs have the line "Every copy is needed".
+- The exception is where every copy is needed: every piece has a count, and all the copies have exactly as many squares as the board. If there's no other exact or modular numbering, the puzzle gets the one that exact counts would. Just these proofs have the line "Every copy is needed", whose number has commas from 1,000 up.
 - A proof doesn't go through an "up to" piece's counts one by one.
 - The moduli are the primes up to 32 and their powers. A proof that just counts squares uses whatever modulus the pieces' sizes give.
 - The solver for exact and modular numberings has no bound.
