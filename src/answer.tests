@@ -1,5 +1,7 @@
-import ./model { SmallPuzzle, rectangle }
+import ./generated { SmallPuzzle }
+import ./model
 import ./reader
+import ./samples { rectangle }
 
 fn answer_to(text: Str, max_steps: Int = 1000) -> Answer {
   solve(reader.read(text), Limit { steps: max_steps })

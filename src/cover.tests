@@ -1,5 +1,5 @@
-import ./model { rectangle }
 import ./reader
+import ./samples { rectangle }
 
 // Checks a cover whose heights are given in the order of the list of placements.
 fn covers(text: Str, heights: [Int], depth: Int) -> Bool {

@@ -1,6 +1,6 @@
-import ./model { rectangle }
 import ./placements
 import ./reader
+import ./samples { rectangle }
 import ./weighing
 
 fn settled(text: Str) -> Estimate {

@@ -1,5 +1,7 @@
-import ./model { SmallPuzzle, rectangle }
+import ./generated { SmallPuzzle }
+import ./model
 import ./reader
+import ./samples { rectangle }
 
 fn find(puzzle: Puzzle) -> Outcome { find_numbering(puzzle, placements.distinct(puzzle)) }
 
@@ -170,7 +172,7 @@ test "20 is the last number that's kept, either side of zero" {
 }
 
 const small_pieces: List<Text> =
-  ["###", "##\n#", "####", "##\n##", "###\n.#", ".##\n##", "###\n#"] + model.pentominoes
+  ["###", "##\n#", "####", "##\n##", "###\n.#", ".##\n##", "###\n#"] + samples.pentominoes
 
 test "no number goes beyond 50 on a rectangle up to 10 by 10 with one small piece" {
   set_time_limit(120s)

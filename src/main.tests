@@ -1,6 +1,6 @@
 // These tests run the real main on a simulated machine.
 import server/scenarios { CommandResult, run_command, start_command, write_file }
-import ./model { rectangle, tetrominoes }
+import ./samples { rectangle, tetrominoes }
 
 const strip = "board\n###\npiece domino\n##\n"
 

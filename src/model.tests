@@ -1,120 +1,6 @@
-// Small generated puzzles, and a slow, obvious model of their rules that shares no code with the
-// program. The model turns and flips a piece as a picture, and slides it over the board.
-import random
-import ./puzzle { Copies, Moves, Piece, Puzzle, Square, Supply }
-import ./reader
-
-pub type FewCopies = Int where 1 <= it <= 3
-pub type Drawing = Int where 1 <= it < 64  // The bits are two rows of three squares.
-pub type SmallSupply = unlimited | exactly(FewCopies) | up_to(FewCopies)
-pub data SmallPiece { drawing: Drawing, moves: Moves, supply: SmallSupply }
-
-// A board of up to three rows of four squares, and one or two pieces.
-pub data SmallPuzzle { holes: [Hole?; 5], first: SmallPiece, second: SmallPiece? }
-pub type Hole = Int where 0 <= it < 12
-
-fn SmallPiece.text(self, name: Str) -> Text {
-  var text = "piece {name}"
-  text.add(match @supply {
-    :unlimited => ""
-    :exactly(count) => " x{count}"
-    :up_to(count) => " x<={count}"
-  })
-
-  text.add(match @moves {
-    :turns_and_flips => ""
-    :turns => " no-flips"
-    :fixed => " fixed"
-  })
-
-  for at in 0..6 {
-    if at % 3 == 0 { text.add("\n") }
-    text.add(if ((@drawing >> at) & 1) == 1 { "#" } else { "." })
-  }
-
-  text + "\n"
-}
-
-pub fn SmallPuzzle.text(self) -> Text {
-  var text = "board"
-  for at in 0..12 {
-    if at % 4 == 0 { text.add("\n") }
-    text.add(if @holes.any(hole => hole == at) { "." } else { "#" })
-  }
-
-  text.add("\n" + @first.text("A"))
-  if @second is some(piece) { text.add(piece.text("B")) }
-  text
-}
-
-pub fn SmallPuzzle.puzzle(self) -> Puzzle { reader.read(@text()) }
-
-// Draws three counted pieces, and a board that has as many squares as they do, or nearly.
-pub fn box_puzzle(seed: Int) -> Puzzle {
-  var rng = random.new(seed), text = ""
-  var squares = rng.choice([-1, 0, 0, 0, 1]) else panic("there's a choice")
-  drawings: List<Text> = ["##", "###", "##\n#", "####", "##\n##", "###\n.#", ".##\n##", "###\n#"]
-  for index, drawing in rng.sample(drawings, 3) {
-    copies = 1 + rng.below(2)
-    text.add("piece p{index} {if rng.chance(0.25) { "x" } else { "x<=" }}{copies}\n{drawing}\n")
-    squares += copies * drawing.count("#")
-  }
-
-  width = 3 + rng.below(3)
-  rows = ("#".repeat(width) + "\n").repeat(squares / width) + "#".repeat(squares % width)
-  reader.read(text + "board\n" + rows)
-}
-
-// A board that's cut into up to six pieces, so it can always be tiled. Each cell says whose it is.
-pub data CutPuzzle { cells: [[Owner?; 4]; 4], pieces: [CutPiece; 6], shares_initials: Bool }
-pub data CutPiece { moves: Moves, count: CutCount }
-
-pub table CutCount | option: Str {
-  unlimited        | ""
-  one              | "x1"
-  up_to_one        | "x<=1"
-  up_to_two        | "x<=2"
-}
-
-pub type Owner = Int where 0 <= it < 6
-
-fn draw(is_square: fn(Int, Int) -> Bool) -> Text {
-  var text = ""
-  for row in 0..4 {
-    for column in 0..4 {
-      text.add(if is_square(row, column) { "#" } else { "." })
-    }
-
-    text.add("\n")
-  }
-
-  text
-}
-
-// Returns none if the board has no squares.
-pub fn CutPuzzle.puzzle(self) -> Puzzle? {
-  var text = ""
-  for owner, piece in @pieces {
-    if not @cells.any(row => row.any(cell => cell == owner)) { continue }
-    name = if @shares_initials { "p{owner}" } else { "{"abcdef"[owner..owner + 1]}{owner}" }
-    text.add("piece {name} {piece.count.option} ")
-
-    // A piece is drawn in a pose that takes all of its moves to undo.
-    text.add(match piece.moves {
-      :turns_and_flips => "\n" + draw((row, column) => @cells[column][row] == owner)
-      :turns => "no-flips\n" + draw((row, column) => @cells[column][3 - row] == owner)
-      :fixed => "fixed\n" + draw((row, column) => @cells[row][column] == owner)
-    })
-  }
-
-  if text.is_empty() { return none }
-  reader.read(text + "board\n" + draw((row, column) => @cells[row][column] is not none))
-}
-
-// Returns the heading and drawing of a full rectangular board.
-pub fn rectangle(rows: Size, columns: Size) -> Text {
-  "board\n" + ("#".repeat(columns) + "\n").repeat(rows)
-}
+// A slow, obvious model of the rules that shares no code with the program. It turns and flips a
+// piece as a picture, and slides it over the board.
+import ./puzzle { Copies, Piece, Puzzle, Square, Supply }
 
 // Returns the copies that every tiling has to use.
 pub fn required(piece: Piece) -> Int {
@@ -193,38 +79,6 @@ pub fn ways_to_lie(puzzle: Puzzle, piece: Piece) -> List<List<Square>> {
 pub fn has_stranded_piece(puzzle: Puzzle) -> Bool {
   puzzle.pieces.any(piece => required(piece) > 0 and ways_to_lie(puzzle, piece).is_empty())
 }
-
-pub const tetrominoes = """
-  piece I x1
-  ####
-  piece O x1
-  ##
-  ##
-  piece T x1
-  ###
-  .#.
-  piece S x1
-  .##
-  ##.
-  piece L x1
-  ###
-  #..
-  """
-
-pub const pentominoes: List<Text> = [
-  ".##\n##.\n.#.",
-  "#####",
-  "####\n#...",
-  "##..\n.###",
-  "###\n##.",
-  "###\n.#.\n.#.",
-  "#.#\n###",
-  "#..\n#..\n###",
-  "#..\n##.\n.##",
-  ".#.\n###\n.#.",
-  "####\n.#..",
-  "..#\n###\n#..",
-]
 
 // The primes up to 32 and their powers. They're written out so that the program can't lose one.
 pub const moduli: List<Int> = [2, 3, 4, 5, 7, 8, 9, 11, 13, 16, 17, 19, 23, 25, 27, 29, 31, 32]

@@ -1,5 +1,5 @@
-import ./model { rectangle }
 import ./reader
+import ./samples { rectangle }
 
 // Checks a numbering whose weights are given in reading order.
 fn proves(text: Str, weights: [Int], shares: [Int], kind: Kind = :exact) -> Bool {

@@ -1,5 +1,7 @@
-import ./model { SmallPuzzle, rectangle }
+import ./generated { SmallPuzzle }
+import ./model
 import ./reader
+import ./samples { rectangle }
 
 fn count_on_3_by_3(piece: Str) -> Int { distinct(reader.read(rectangle(3, 3) + piece)).size }
 

@@ -1,5 +1,6 @@
 import tasks
 import unicode
+import ./samples { count_option, moves_option }
 
 const sample = """
   // A comment.
@@ -129,18 +130,7 @@ fn Sketch.squares(self) -> List<Square> {
 }
 
 fn PieceSketch.text(self, name: Str) -> Text {
-  count = match @supply {
-    :unlimited => ""
-    :exactly(copies) => " x{copies}"
-    :up_to(copies) => " x<={copies}"
-  }
-
-  moves = match @moves {
-    :turns_and_flips => ""
-    :turns => " no-flips"
-    :fixed => " fixed"
-  }
-
+  (count, moves) = (count_option(@supply), moves_option(@moves))
   @sketch.text("piece {name}" + if @has_count_first { count + moves } else { moves + count })
 }
 

@@ -1,7 +1,9 @@
 // Checks what's printed as a reader would: from the text and the puzzle alone.
 import ./answer
-import ./model { CutPuzzle, SmallPuzzle, rectangle, tetrominoes }
+import ./generated { CutPuzzle, SmallPuzzle }
+import ./model
 import ./reader
+import ./samples { rectangle, tetrominoes }
 import ./search { Limit }
 
 fn solve_in(puzzle: Puzzle, steps: Int) -> Answer { answer.solve(puzzle, Limit { steps }) }
@@ -235,7 +237,7 @@ test "what's printed for a small puzzle stands up to checking" (small: SmallPuzz
 }
 
 test "what's printed for a box of pieces stands up to checking" {
-  check_printed(model.box_puzzle(each(0..100)))
+  check_printed(generated.box_puzzle(each(0..100)))
 }
 
 test "a board that was cut into its pieces gets a tiling that reads back" (cut: CutPuzzle) {
@@ -347,7 +349,7 @@ test "the list has the flipped placements just when they're allowed" {
 
 test "twelve pieces with one initial are numbered from 1 to 12" {
   var text = rectangle(6, 10)
-  for index, drawing in model.pentominoes { text.add("piece p{index} x1\n{drawing}\n") }
+  for index, drawing in samples.pentominoes { text.add("piece p{index} x1\n{drawing}\n") }
   puzzle = reader.read(text)
   printed = explain(puzzle, solve_in(puzzle, 1_000_000))
   check_printed_tiling(puzzle, printed)

@@ -1,6 +1,8 @@
 import tasks
-import ./model { CutPuzzle, SmallPuzzle, rectangle, tetrominoes }
+import ./generated { CutPuzzle, SmallPuzzle }
+import ./model
 import ./reader
+import ./samples { rectangle, tetrominoes }
 import ./tiling
 
 fn outcome(text: Str, max_steps: Int = 100_000) -> Outcome {

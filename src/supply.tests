@@ -1,5 +1,5 @@
-import ./model { rectangle }
 import ./reader
+import ./samples { rectangle }
 
 test "counts that are too large to multiply leave copies to spare" {
   // In 64 bits, these areas would wrap around to 4.

@@ -1,6 +1,6 @@
-import ./model { rectangle }
 import ./placements { Pose }
 import ./reader
+import ./samples { rectangle }
 
 fn flat(anchor: Square) -> Placement { Placement { piece: 0, pose: Pose {}, anchor } }
 

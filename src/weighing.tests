@@ -1,8 +1,10 @@
 import random
 import tasks
-import ./model { SmallPuzzle, rectangle, tetrominoes }
+import ./generated { SmallPuzzle }
+import ./model
 import ./puzzle { Piece }
 import ./reader
+import ./samples { rectangle, tetrominoes }
 
 fn find_numbering(puzzle: Puzzle, listed: [Placement]) -> Numbering? {
   at_a_glance(puzzle, listed) else by_solving(puzzle, listed)
@@ -163,7 +165,7 @@ test "a numbering is valid, and is found whenever elimination says there's one" 
 
 test "elimination agrees about each pentomino, on boards whose area is right" {
   (rows, columns) = each((3, 5), (5, 5), (6, 5), (7, 5), (9, 5))
-  drawing = each(model.pentominoes)
+  drawing = each(samples.pentominoes)
   compare_with_model(reader.read(rectangle(rows, columns) + "piece P\n{drawing}"))
 }
 
@@ -237,6 +239,6 @@ test "an 'up to' count gets the numbering that no count would, or an exact one" 
 }
 
 test "a box of pieces relies on its 'up to' counts just when it has to and may" {
-  puzzle = model.box_puzzle(each(0..300))
+  puzzle = generated.box_puzzle(each(0..300))
   expect find(puzzle) == expected_with_up_to(puzzle)
 }
