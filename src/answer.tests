@@ -1,4 +1,5 @@
 import ./generated { SmallPuzzle }
+import ./helpers { exact_or_modular }
 import ./model
 import ./reader
 import ./samples { rectangle }
@@ -39,8 +40,7 @@ test "an 'at most' proof is given however the search ended" {
 
 test "an 'at most' proof never displaces another" (small: SmallPuzzle) {
   puzzle = small.puzzle()
-  listed = placements.distinct(puzzle)
-  found = weighing.at_a_glance(puzzle, listed) else weighing.by_solving(puzzle, listed) else return
+  found = exact_or_modular(puzzle, placements.distinct(puzzle)) else return
   expect solve(puzzle, Limit { steps: 1000 }) == :impossible(found)
 }
 

@@ -1,4 +1,5 @@
 import ./generated { SmallPuzzle }
+import ./helpers { exact_or_modular }
 import ./model
 import ./reader
 import ./samples { rectangle }
@@ -109,7 +110,7 @@ test "the hunt is exact on 150 squares, and an estimate on 151" {
   expect find(reader.read(rectangle(1, 151) + pieces)) == :not_found
 }
 
-test "too many counted squares are proved on any board, with no work to spend" {
+test "too many counted squares are proved by their area alone, on a large board too" {
   puzzle =
     reader.read(rectangle(20, 20) + "piece a x{each(201, Int.max_value())}\n##\npiece dot\n#")
   expect by_area(puzzle, placements.distinct(puzzle)) is some(numbering)
@@ -117,7 +118,7 @@ test "too many counted squares are proved on any board, with no work to spend" {
     and find(puzzle) == :found(numbering)
 }
 
-test "a supply that's too small is proved on any board, with no work to spend" {
+test "a supply that's too small is proved by its area alone, on a large board too" {
   puzzle = reader.read(rectangle(20, 20) + "piece a x<=199\n##\npiece dot x1\n#")
   expect by_area(puzzle, placements.distinct(puzzle)) is some(numbering)
     and numbering.check(puzzle)
@@ -183,9 +184,7 @@ test "no number goes beyond 50 on a rectangle up to 10 by 10 with one small piec
       copies = max(rows * columns / drawing.count("#"), 1)
       for count in ["", "x{copies}", "x<={copies}"] {
         puzzle = reader.read(rectangle(rows, columns) + "piece P {moves} {count}\n{drawing}")
-        listed = placements.distinct(puzzle)
-        if weighing.at_a_glance(puzzle, listed) is not none { continue }
-        if weighing.by_solving(puzzle, listed) is not none { continue }
+        if exact_or_modular(puzzle, placements.distinct(puzzle)) is not none { continue }
         if weights_for(puzzle) is some(weights) { expect largest(weights) is some(1..=50) }
       }
     }

@@ -1,16 +1,13 @@
 import random
 import tasks
 import ./generated { SmallPuzzle }
+import ./helpers { exact_or_modular }
 import ./model
 import ./puzzle { Piece }
 import ./reader
 import ./samples { rectangle, tetrominoes }
 
-fn find_numbering(puzzle: Puzzle, listed: [Placement]) -> Numbering? {
-  at_a_glance(puzzle, listed) else by_solving(puzzle, listed)
-}
-
-fn find(puzzle: Puzzle) -> Numbering? { find_numbering(puzzle, placements.distinct(puzzle)) }
+fn find(puzzle: Puzzle) -> Numbering? { exact_or_modular(puzzle, placements.distinct(puzzle)) }
 
 // Returns a valid numbering's modulus, or 0 if it's exact, and the different weights that it uses.
 fn summary(text: Str) -> (Int, Text)? {
@@ -61,7 +58,7 @@ fn find_quickly(puzzle: Puzzle) -> Numbering? {
   listed = placements.distinct(puzzle)
   tasks.isolated(
     limits: tasks.Limits { cpu: :total(1s), memory: 1 << 28 },
-    () => find_numbering(puzzle, listed),
+    () => exact_or_modular(puzzle, listed),
   )
 }
 
