@@ -45,12 +45,41 @@ test "the puzzle comes from a file or from standard input" with scenarios {
   })
 }
 
+test "a file may have CR LF, comments and a margin, which rows and columns don't count"
+    with scenarios {
+  text = "// Five in a row.\nboard\n.\n  ##### // With a margin.\n\npiece bar fixed\n###\n"
+  with_tool(() => {
+    write_file("strip.txt", text.replace("\n", "\r\n"))
+    expect run_command("--placements strip.txt") == CommandResult {
+      stdout: """
+        Impossible. Number the squares like this:
+
+          1 1 1 1 1
+
+        Wherever a piece lies, add up the numbers under it modulo 3:
+          bar (any number, may not be turned or flipped) covers 0 in all 3 placements.
+
+        So the pieces of any tiling would total 0 modulo 3.
+        But the board totals 5, which is 2 modulo 3.
+
+        Every placement, as (row,column) from 1 at the top left:
+          bar (1,1) (1,2) (1,3): 1 + 1 + 1 = 3, which is 0 modulo 3
+          bar (1,2) (1,3) (1,4): 1 + 1 + 1 = 3, which is 0 modulo 3
+          bar (1,3) (1,4) (1,5): 1 + 1 + 1 = 3, which is 0 modulo 3
+
+        """,
+    }
+  })
+}
+
 test "bad input is reported, with exit code 2" with scenarios {
   with_tool(() => {
     expect run_command("x") == refused("\"x\": no such file or folder")
     expect run_command("", input: "") == refused("there's no 'board' heading")
     expect run_command("", input: "board\n#") == refused("there's no 'piece' heading")
     expect run_command("", input: strip + "board\n#") == refused("line 5: there's already a board")
+    expect run_command("", input: "board\n####\n\npiece x2\n##\n")
+      == refused("line 4: a piece's name has to come before its options")
     expect run_command("strip --steps -1") == refused("--steps must be at least 0 (see --help)")
     write_file("binary", [u8(0xff)])
     expect run_command("binary") == refused("the puzzle isn't UTF-8 text")

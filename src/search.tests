@@ -85,16 +85,17 @@ test "a search that runs out of work gives the steps that it took" (small: Small
   expect find_tiling(puzzle, listed, Limit { steps }) == ended
 }
 
-test "a limit on work bounds the wait, however slow the steps are" {
+// "Unknown" prints this step, so a change to how work is counted changes what users see.
+test "a limit on work bounds the wait however slow the steps are, and ends at a known step" {
   var squares = rectangle(35, 35)
   for side in 1..=15 {
     squares.add("piece s{side} x<=1\n" + ("#".repeat(side) + "\n").repeat(side))
   }
 
-  text = each(
-    squares,
-    rectangle(101, 101) + "piece O\n##\n##\npiece dot x<=5\n#",
-    rectangle(24, 22) + "piece T\n###\n.#",
+  (text, steps): (Text, Int) = each(
+    (squares, 636),
+    (rectangle(101, 101) + "piece O\n##\n##\npiece dot x<=5\n#", 2026),
+    (rectangle(24, 22) + "piece T\n###\n.#", 87209),
   )
   puzzle = reader.read(text)
   listed = placements.distinct(puzzle)
@@ -102,7 +103,7 @@ test "a limit on work bounds the wait, however slow the steps are" {
     limits: tasks.Limits { cpu: :total(10s), memory: 1 << 30 },
     () => find_tiling(puzzle, listed, Limit { steps: Int.max_value(), work: 50_000_000 }),
   )
-  expect ended is :stopped(steps) and steps > 0
+  expect ended == :stopped(steps)
 }
 
 test "a tiling is found whenever trying everything finds one" (small: SmallPuzzle) {
