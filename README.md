@@ -157,5 +157,5 @@ That no "at most" numbering is missed on up to 150 squares is checked on every r
 - That the hunt comes to an answer on up to 150 squares, what it finds on larger boards, and that it gives up when its work is spent. Its times were measured by hand.
 - That the search keeps to its limits on steps and work, reports the steps that it took, and finds a tiling if there's one and it has enough steps. This is compared with trying everything, and tried on boards that were cut into their pieces.
 - That a step of the search stays quick on a huge board, unless it lays a counted piece's last copy, and that a square that no piece reaches is found quickly.
-- That large pieces, many pieces and a few counted ones are answered within a minute. The scripts in test/ time that, and slow/long_searches.py, which `stet test` doesn't run, tries more of them.
+- That large pieces, many pieces and a few counted ones are answered within a minute. The scripts in test/ time that, and slow/random_search_limits.py, which `stet test` doesn't run, tries more of them.
 - The options and the exit codes.

@@ -1,14 +1,16 @@
 #!/usr/bin/env python3
 """Whatever makes its steps slow, the default search leaves the answer in good time.
 
-Run it as `PROGRAM=./wont-tile slow/long_searches.py [SEED]`.
+This tries random puzzles, where test/search_limits.py has chosen ones. It takes too long for
+`stet test`, so run it as `PROGRAM=./wont-tile slow/random_search_limits.py [SEED]`.
 """
 import pathlib
 import random
 import sys
 
 sys.path.append(str(pathlib.Path(__file__).parent.parent / "test"))
-from timed import check, each, jigsaw, polyominoes, rectangle
+from harness import check, each
+from shapes import jigsaw, polyominoes, rectangle
 
 rng = random.Random(int(sys.argv[1]) if sys.argv[1:] else 0)
 
@@ -36,7 +38,3 @@ for _ in range(2):
     few = [(rng.choice(["x", "x<="]) + str(rng.randint(2, 9)), rectangle(1, n)) for n in (1, 2)]
     pieces = [("", rectangle(size, size))] + few
     check_ends(f"a few small pieces on {side} by {side}", rectangle(side, side), pieces)
-
-# The default work runs out after some 14,000 of these steps, but --steps is honored in full.
-squares = each("x1", [rectangle(side, side) for side in range(1, 25)])
-check("with --steps", rectangle(70, 70), squares, "after 20,000 steps", ["--steps", "20000"])

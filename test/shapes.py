@@ -1,12 +1,12 @@
-"""Draws large puzzles, and times the built program, $PROGRAM, on them."""
-import os
-import subprocess
-import sys
-import time
+"""Boards and pieces for the scripts, each as a list of (row, column) squares."""
 
-# The aim is half a minute. This leaves room for a slow or busy machine.
-MAX_SECONDS = 60
 NEIGHBORS = [(0, 1), (1, 0), (0, -1), (-1, 0)]
+
+DOT = [(0, 0)]
+DOMINO = [(0, 0), (0, 1)]
+O = [(0, 0), (0, 1), (1, 0), (1, 1)]
+S = [(0, 1), (0, 2), (1, 0), (1, 1)]
+T = [(0, 0), (0, 1), (0, 2), (1, 1)]
 
 
 def rectangle(rows, columns):
@@ -52,42 +52,3 @@ def jigsaw(rng, side, count):
             piece.append((row, column))
             frontier += [((row + down, column + across), piece) for down, across in NEIGHBORS]
     return [piece for piece in pieces if piece]
-
-
-def drawing(shape):
-    squares = set(at_origin(shape))
-    rows, columns = (1 + max(numbers) for numbers in zip(*squares))
-    return "".join(
-        "".join(".#"[(row, column) in squares] for column in range(columns)) + "\n"
-        for row in range(rows)
-    )
-
-
-def each(options, shapes):
-    return [(options, shape) for shape in shapes]
-
-
-def check(title, board, pieces, expected, args=()):
-    """Exits unless the answer comes in time, and has the expected text. Returns the answer."""
-    puzzle = "board\n" + drawing(board)
-    for number, (options, shape) in enumerate(pieces):
-        puzzle += f"piece p{number} {options}\n{drawing(shape)}"
-
-    start = time.monotonic()
-    try:
-        run = subprocess.run(
-            [os.environ["PROGRAM"], *args],
-            input=puzzle,
-            capture_output=True,
-            encoding="utf-8",
-            timeout=MAX_SECONDS,
-        )
-    except subprocess.TimeoutExpired:
-        sys.exit(f"{title}: no answer in {MAX_SECONDS} s")
-
-    if run.returncode != run.stdout.startswith("Unknown.") or expected not in run.stdout:
-        ending = run.stdout[-300:] + run.stderr
-        sys.exit(f"{title}: expected {expected!r}, but got exit code {run.returncode}:\n{ending}")
-
-    print(f"{title}: {time.monotonic() - start:.1f} s", flush=True)
-    return run.stdout
