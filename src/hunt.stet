@@ -7,8 +7,8 @@ import ./numbering { Numbering }
 import ./placements { Placement }
 import ./puzzle { Puzzle }
 import ./rounding
-import ./search
 import ./simplex { Column, Entry, Program }
+import ./supply
 import ./weighing { Counted }
 import ./work { Budget }
 
@@ -30,7 +30,7 @@ const work_for_smaller = 1_000_000_000
 pub fn find_numbering(puzzle: Puzzle, placements: [Placement]) -> Outcome {
   claim if puzzle.board.size <= small_board { result is :found(_) | :ruled_out(_) }
 
-  if by_area(puzzle, placements) is some(numbering) { return :found(numbering) }
+  if by_area_bounds(puzzle, placements) is some(numbering) { return :found(numbering) }
   if puzzle.board.size > small_board { return on_large_board(puzzle, placements, Budget(max_work)) }
   counted = weighing.counted_pieces(puzzle)
   system = weighing.equations_for(puzzle, placements, counted)
@@ -70,25 +70,20 @@ fn on_large_board(puzzle: Puzzle, placements: [Placement], take budget: Budget) 
 
 // Numbers every square 1 if the whole supply is smaller than the board, or -1 if the exactly
 // counted pieces alone are larger.
-fn by_area(puzzle: Puzzle, placements: [Placement]) -> Numbering? {
-  if search.has_too_few_squares(puzzle) {
-    return with_limits(puzzle, placements, List.filled(puzzle.board.size, Integer.from_int(1)))
-  }
+fn by_area_bounds(puzzle: Puzzle, placements: [Placement]) -> Numbering? {
+  is_short = supply.falls_short(puzzle, puzzle.pieces)
+  if not is_short and supply.spare_area(puzzle) is not none { return none }
+  weight = Integer.from_int(if is_short { 1 } else { -1 })
 
-  if search.area_beyond_counts(puzzle) is not none { return none }
-  limits =
-    puzzle.pieces.map(piece => if piece.supply is not :exactly(_) { 0 } else { -piece.shape.size })
-  Numbering {
-    weights: Map.of(puzzle.board.keys(), square => (square, Integer.from_int(-1))),
-    shares: limits.map(limit => Integer.from_int(limit)),
-    kind: :at_most,
-  }
+  // A piece covers the same wherever it lies, so one of its placements shows its limit.
+  one_of_each = placements.chunks_by(placement => placement.piece).map(run => run[0])
+  with_limits(puzzle, one_of_each, List.filled(puzzle.board.size, weight))
 }
 
 fn by_rounding(puzzle: Puzzle, placements: [Placement], take budget: Budget) -> Outcome {
   // An "up to" count that's enough for the whole board rules nothing out, and could overflow a sum.
   counted = weighing.counted_pieces(puzzle).filter(each => {
-    each.is_exact or each.copies < puzzle.board.size.ceil_div(puzzle.pieces[each.piece].shape.size)
+    each.is_exact or supply.falls_short(puzzle, [puzzle.pieces[each.piece]])
   })
 
   system = weighing.equations_for(puzzle, placements, counted)

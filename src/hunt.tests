@@ -113,16 +113,25 @@ test "the hunt is exact on 150 squares, and an estimate on 151" {
 test "too many counted squares are proved by their area alone, on a large board too" {
   puzzle =
     reader.read(rectangle(20, 20) + "piece a x{each(201, Int.max_value())}\n##\npiece dot\n#")
-  expect by_area(puzzle, placements.distinct(puzzle)) is some(numbering)
+  expect by_area_bounds(puzzle, placements.distinct(puzzle)) is some(numbering)
     and numbering.check(puzzle)
     and find(puzzle) == :found(numbering)
 }
 
 test "a supply that's too small is proved by its area alone, on a large board too" {
   puzzle = reader.read(rectangle(20, 20) + "piece a x<=199\n##\npiece dot x1\n#")
-  expect by_area(puzzle, placements.distinct(puzzle)) is some(numbering)
+  expect by_area_bounds(puzzle, placements.distinct(puzzle)) is some(numbering)
     and numbering.check(puzzle)
     and find(puzzle) == :found(numbering)
+}
+
+test "counting squares gives a limit of 0 to a piece that may be left out, or that fits nowhere" {
+  (pieces, limits): (Str, List<Int>) = each(
+    ("piece a x<=2\n##\npiece nowhere x<=1\n##\n##\npiece dot x1\n#", [2, 0, 1]),
+    ("piece a x<=2\n##\npiece bar\n###\npiece dot x11\n#", [0, 0, -1]),
+  )
+  expect find(reader.read(rectangle(1, 10) + pieces)) is :found(numbering)
+    and numbering.shares == limits.map(limit => Integer.from_int(limit))
 }
 
 test "with too little work the hunt gives up, and never says that there's nothing" {

@@ -3,6 +3,7 @@
 import ./option_set { Batch, OptionSet }
 import ./placements { Placement }
 import ./puzzle { Puzzle, Supply }
+import ./supply
 
 // `stopped` has the steps that were taken.
 pub type Outcome = found(List<Placement>) | exhausted | stopped(Int)
@@ -58,8 +59,8 @@ data Tightest { square: Size? = none, open: Int = Int.max_value() }
 type Choice { options: List<Size>, next: Size = 0 }
 
 pub fn find_tiling(puzzle: Puzzle, placements: [Placement], limit: Limit) -> Outcome {
-  spare_area = area_beyond_counts(puzzle) else return :exhausted
-  if has_too_few_squares(puzzle) { return :exhausted }
+  spare_area = supply.spare_area(puzzle) else return :exhausted
+  if supply.falls_short(puzzle, puzzle.pieces) { return :exhausted }
   options = Options(puzzle, placements)
   var state = State(puzzle, options, spare_area), choices = List<Choice>(), steps = 0
   loop {
@@ -78,30 +79,6 @@ pub fn find_tiling(puzzle: Puzzle, placements: [Placement], limit: Limit) -> Out
     steps += 1
     state.lay(options, option)
   }
-}
-
-// Returns none if the exactly counted pieces alone are larger than the board.
-pub fn area_beyond_counts(puzzle: Puzzle) -> Size? {
-  var spare: Size = puzzle.board.size
-  for piece in puzzle.pieces {
-    if piece.supply is :exactly(copies) {
-      spare = try Size.of(spare - try piece.shape.size.checked_mul(copies))
-    }
-  }
-
-  spare
-}
-
-// Says whether all the copies of all the pieces are smaller than the board.
-pub fn has_too_few_squares(puzzle: Puzzle) -> Bool {
-  var bare = puzzle.board.size
-  for piece in puzzle.pieces {
-    copies = piece.supply.count() else return false
-    if copies >= bare.ceil_div(piece.shape.size) { return false }
-    bare -= copies * piece.shape.size
-  }
-
-  true
 }
 
 // Takes up pieces until some choice has an option left to try, and returns that option.

@@ -160,7 +160,7 @@ type Move = lay(u8) | take_up
 
 fn check_moves(puzzle: Puzzle, moves: [Move]) {
   options = Options(puzzle, placements.distinct(puzzle))
-  var state = State(puzzle, options, area_beyond_counts(puzzle) else return)
+  var state = State(puzzle, options, supply.spare_area(puzzle) else return)
   var laid = List<Size>()
   for move in moves {
     open = options.by_piece.flat_map(set => state.open_in(set))

@@ -1,9 +1,10 @@
-// When the pieces leave nothing to spare, a tiling has to use every copy of each.
+// Compares the pieces' area with the board's. When they leave nothing to spare, a tiling has to use
+// every copy of each.
 part proofs/supply
 
 import big { Integer }
 import ./placements { Placement, squares_under }
-import ./puzzle { Puzzle }
+import ./puzzle { Piece, Puzzle }
 import ./tiling { all_covered, is_tiling }
 
 // Returns a piece's count, of either kind, or 0 if it has none.
@@ -36,17 +37,40 @@ pub proof fn uses_every_copy(puzzle: Puzzle, tiles: [Placement], piece: Int) {
   area_by_piece(puzzle, tiles, puzzle.pieces.size, piece)
 }
 
+// Returns the board's area less that of all the counted copies of these pieces. A count may be as
+// large as an Int, so this is where areas are multiplied, and in numbers that can't overflow.
+fn area_left(puzzle: Puzzle, pieces: [Piece]) -> Integer {
+  claim result.value() == puzzle.board.size - area_of(pieces)
+
+  var left = Integer.from_int(puzzle.board.size)
+  for at, piece in pieces {
+    invariant left.value() == puzzle.board.size - area_of(pieces[..at])
+
+    copies = piece.supply.count() else continue
+    left = left.sub(Integer.from_int(copies).mul_int(piece.shape.size))
+  }
+
+  left
+}
+
+fn are_all_counted(pieces: [Piece]) -> Bool { pieces.all(piece => piece.supply is not :unlimited) }
+
 // Says whether every piece has a count, and all the copies have as many squares as the board.
 pub fn needs_every_copy(puzzle: Puzzle) -> Bool {
   claim result == has_none_to_spare(puzzle)
 
-  var area = Integer.from_int(0)
-  for index, piece in puzzle.pieces {
-    invariant area.value() == supplied_area(puzzle, index)
+  proof area_is_supplied(puzzle, puzzle.pieces.size)
+  are_all_counted(puzzle.pieces) and area_left(puzzle, puzzle.pieces).is_zero()
+}
 
-    copies = piece.supply.count() else return false
-    area = area.add(Integer.from_int(copies).mul_int(piece.shape.size))
-  }
+// Says whether all the copies of these pieces have fewer squares than the board.
+pub fn falls_short(puzzle: Puzzle, pieces: [Piece]) -> Bool {
+  are_all_counted(pieces) and area_left(puzzle, pieces).sign() > 0
+}
 
-  area.to_int() == puzzle.board.size
+// Returns the squares that the exactly counted pieces leave for the others, or none if they alone
+// are larger than the board.
+pub fn spare_area(puzzle: Puzzle) -> Size? {
+  required = puzzle.pieces.filter(piece => piece.supply is :exactly(_))
+  Size.of(try area_left(puzzle, required).to_int())
 }

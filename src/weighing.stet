@@ -10,7 +10,7 @@ import ./supply
 
 // Returns a numbering that needs no equations. One of these is preferred to any other.
 pub fn at_a_glance(puzzle: Puzzle, placements: [Placement]) -> Numbering? {
-  by_area(puzzle) else by_unreached_square(puzzle, placements)
+  by_area_remainder(puzzle) else by_unreached_square(puzzle, placements)
 }
 
 pub fn by_solving(puzzle: Puzzle, placements: [Placement]) -> Numbering? {
@@ -28,7 +28,7 @@ pub fn by_solving(puzzle: Puzzle, placements: [Placement]) -> Numbering? {
 }
 
 // Numbers every square 1, modulo a number that divides the size of each piece with no exact count.
-fn by_area(puzzle: Puzzle) -> Numbering? {
+fn by_area_remainder(puzzle: Puzzle) -> Numbering? {
   var common = 0
   for piece in puzzle.pieces {
     if piece.supply is not :exactly(_) { common = common.gcd(piece.shape.size) }

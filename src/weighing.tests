@@ -148,7 +148,7 @@ fn compare_with_model(puzzle: Puzzle) {
 
   expect numbering.check(puzzle)
   expect model.has_numbering(puzzle, numbering.modulus() else model.huge_prime)
-  if by_area(puzzle) is none and puzzle.pieces.all(piece => model.required(piece) == 0) {
+  if by_area_remainder(puzzle) is none and puzzle.pieces.all(piece => model.required(piece) == 0) {
     smaller = model.moduli.filter(modulus => modulus < (numbering.modulus() else 0))
     expect not smaller.any(modulus => model.has_numbering(puzzle, modulus))
   }
