@@ -13,10 +13,10 @@ pub type SearchEnd = exhausted | stopped(Int)  // This has the steps that were t
 pub type HuntEnd = not_found | gave_up
 pub type Answer = impossible(Numbering) | tiled(List<Placement>) | unknown(SearchEnd, HuntEnd)
 
-// If a piece has this many squares, a search comes before the equations. It may do this much work
-// for each square of each placement, which takes about as long as listing and checking them.
+// If a piece has this many squares, a search comes before the equations. It may make this many
+// visits for each square of each placement, which takes about as long as listing and checking them.
 const large_piece = 100
-const early_work = 100
+const early_visits = 100
 
 // What has to be true of an answer before it's shown. "Unknown" asserts nothing.
 pub spec fn is_right(puzzle: Puzzle, answer: Answer) -> Bool {
@@ -88,8 +88,8 @@ pub fn solve(puzzle: Puzzle, limit: Limit) -> Answer {
 fn early_tiling(puzzle: Puzzle, listed: [Placement], limit: Limit) -> List<Placement>? {
   if puzzle.pieces.all(piece => piece.shape.size < large_piece) { return none }
   squares = listed.sum(placement => puzzle.pieces[placement.piece].shape.size)
-  work = min(early_work * squares, limit.work)
-  :found(tiles) = search.find_tiling(puzzle, listed, Limit { ..limit, work }) else return none
+  visits = min(early_visits * squares, limit.visits)
+  :found(tiles) = search.find_tiling(puzzle, listed, Limit { ..limit, visits }) else return none
   tiles
 }
 

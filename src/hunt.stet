@@ -18,12 +18,12 @@ pub type Outcome = found(Numbering) | ruled_out(Cover) | not_found | gave_up
 // On a board of up to this many squares, the hunt is exact, and never gives up.
 const small_board = 150
 
-// On a larger board it may do this much work, which takes up to six seconds or so.
-const max_work = 8_000_000_000
+// On a larger board it may make this many additions, which takes up to six seconds or so.
+const max_additions = 8_000_000_000
 
 // If the plainest numbering goes beyond this, some work is spent on looking for smaller numbers.
 const easy_number = 20
-const work_for_smaller = 1_000_000_000
+const additions_for_smaller = 1_000_000_000
 
 // Each exactly counted piece has to fit somewhere, or it has no limit. If one doesn't, there's an
 // exact numbering.
@@ -31,7 +31,10 @@ pub fn find_numbering(puzzle: Puzzle, placements: [Placement]) -> Outcome {
   claim if puzzle.board.size <= small_board { result is :found(_) | :ruled_out(_) }
 
   if by_area_bounds(puzzle, placements) is some(numbering) { return :found(numbering) }
-  if puzzle.board.size > small_board { return on_large_board(puzzle, placements, Budget(max_work)) }
+  if puzzle.board.size > small_board {
+    return on_large_board(puzzle, placements, Budget(max_additions))
+  }
+
   counted = weighing.counted_pieces(puzzle)
   system = weighing.equations_for(puzzle, placements, counted)
   match simplex.solve(program_for(system, counted)) {
@@ -45,7 +48,8 @@ pub fn find_numbering(puzzle: Puzzle, placements: [Placement]) -> Outcome {
 
 fn made_smaller(puzzle: Puzzle, placements: [Placement], take plainest: Numbering) -> Numbering {
   if largest_number(plainest).compare(Integer.from_int(easy_number)) <= 0 { return plainest }
-  :found(rounded) = by_rounding(puzzle, placements, Budget(work_for_smaller)) else return plainest
+  :found(rounded) =
+    by_rounding(puzzle, placements, Budget(additions_for_smaller)) else return plainest
   if largest_number(rounded).compare(largest_number(plainest)) < 0 { rounded } else { plainest }
 }
 

@@ -136,8 +136,9 @@ test "counting squares gives a limit of 0 to a piece that may be left out, or th
 
 test "with too little work the hunt gives up, and never says that there's nothing" {
   puzzle = reader.read(rectangle(20, 20) + s_piece)
-  (work, is_enough) = each((0, false), (2_000_000, false), (2_300_000, false), (3_000_000, true))
-  outcome = on_large_board(puzzle, placements.distinct(puzzle), Budget(work))
+  (additions, is_enough) =
+    each((0, false), (2_000_000, false), (2_300_000, false), (3_000_000, true))
+  outcome = on_large_board(puzzle, placements.distinct(puzzle), Budget(additions))
   expect if is_enough {
     outcome is :found(found) and found.check(puzzle)
   } else {
@@ -148,7 +149,7 @@ test "with too little work the hunt gives up, and never says that there's nothin
 test "rounding finds a numbering just when the exact hunt does" (small: SmallPuzzle) {
   puzzle = small.puzzle()
   if model.has_stranded_piece(puzzle) { return }
-  outcome = on_large_board(puzzle, placements.distinct(puzzle), Budget(max_work))
+  outcome = on_large_board(puzzle, placements.distinct(puzzle), Budget(max_additions))
   if find(puzzle) is :found(_) {
     expect outcome is :found(numbering) and numbering.check(puzzle)
   } else {

@@ -12,7 +12,7 @@ type Problem {
   system: read System,
   counted: [Counted],
   users: List<List<Size>>,  // The equations that each unknown is in.
-  pass: Int,                // The work that it takes to go through all of the equations once.
+  pass: Int,                // The additions that it takes to go through all of the equations once.
 }
 
 // Once there's a numbering, this many looks in a row may fail to find a smaller one.

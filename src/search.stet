@@ -4,17 +4,17 @@ import ./option_set { Batch, OptionSet }
 import ./placements { Placement }
 import ./puzzle { Puzzle, Supply }
 import ./supply
+import ./work { Meter }
 
 // `stopped` has the steps that were taken.
 pub type Outcome = found(List<Placement>) | exhausted | stopped(Int)
 
 // A step is laying one piece, whether or not it's taken up again. Some steps take a thousand times
-// as long as others, so only a limit on work bounds the wait. A unit of work is about one option
-// or square that a step has to deal with, and takes half a nanosecond or less.
-pub data Limit { steps: Int, work: Int = Int.max_value() }
+// as long as others, so only a limit on their work bounds the wait. src/work.stet defines a visit.
+pub data Limit { steps: Int, visits: Int = Int.max_value() }
 
-// This much work takes 5 to 15 seconds. With less, some tilings that users rely on would be lost.
-pub const default_limit = Limit { steps: 1_000_000, work: 24_000_000_000 }
+// This many visits take 5 to 15 seconds. With fewer, some tilings that users rely on would be lost.
+pub const default_limit = Limit { steps: 1_000_000, visits: 24_000_000_000 }
 
 // A placement, whose squares are at the positions `anchor + offset` on the board. Neighbors mostly
 // have the same offsets, and sharing them keeps large pieces in the processor's cache.
@@ -45,11 +45,17 @@ type State {
   tightest_by_block: List<Tightest>,
   is_stale: List<Bool>,  // Whether each block has changed since it was looked at.
   block_bits: BlockBits,
-  work: Int = 0,  // Anything that a step does for each option, square or piece has to add to this.
+  // Anything that a step does for each option, square or piece has to add to this.
+  meter: Meter = Meter(),
 }
 
-// If a step closes many options, it's quicker to put the old counts back than to count again.
-type Undo { closed_before: Size, counts: Counts? }
+// A step is sweeping if it closes more than one option for every so many squares of the board.
+// Going over the whole board is then quicker than going over those options again. So the counts are
+// saved whole, to be put back, and every block is marked as stale.
+const squares_per_closed_option = 16
+
+type Undo { closed_before: Size, restore: Restore }
+type Restore = by_recounting | from_copy(Counts)
 type Counts { at_square: List<Int>, for_piece: List<Int> }
 
 // Of some squares, the first bare one with the fewest open options. It's none if all are covered.
@@ -64,21 +70,22 @@ pub fn find_tiling(puzzle: Puzzle, placements: [Placement], limit: Limit) -> Out
   options = Options(puzzle, placements)
   var state = State(puzzle, options, spare_area), choices = List<Choice>(), steps = 0
   loop {
-    state.work += puzzle.pieces.size
-    if state.is_short_of_room() {
-      // This is a dead end.
-    } else if state.tightest_square() is some(square) {
-      state.work += options.by_square[square].size
+    state.meter.add(puzzle.pieces.size)
+    if not state.is_short_of_room() {
+      square = state.tightest_square() else return :found(laid_tiles(options, choices))
+      state.meter.add(options.by_square[square].size)
       choices.push(Choice { options: state.open_in(options.by_square[square]) })
-    } else {
-      return :found(choices.map(choice => options.placements[choice.options[choice.next - 1]]))
     }
 
     option = back_up(edit state, edit choices, options) else return :exhausted
-    if steps >= limit.steps or state.work > limit.work { return :stopped(steps) }
+    if steps >= limit.steps or state.meter.visits > limit.visits { return :stopped(steps) }
     steps += 1
     state.lay(options, option)
   }
+}
+
+fn laid_tiles(options: Options, choices: [Choice]) -> List<Placement> {
+  choices.map(choice => options.placements[choice.options[choice.next - 1]])
 }
 
 // Takes up pieces until some choice has an option left to try, and returns that option.
@@ -164,10 +171,10 @@ fn State.is_short_of_room(self) -> Bool {
 // Returns the bare square with the fewest open options, or none if the board is covered.
 fn State.tightest_square(edit self) -> Size? {
   var tightest = Tightest {}
-  @work += @tightest_by_block.size
+  @meter.add(@tightest_by_block.size)
   for block in 0..@tightest_by_block.size {
     if replace(edit @is_stale[block], false) {
-      @work += 1 << @block_bits
+      @meter.add(1 << @block_bits)
       @tightest_by_block[block] = @tightest_in(block)
     }
 
@@ -198,7 +205,7 @@ fn State.open_in(self, set: OptionSet) -> List<Size> {
 
 fn State.lay(edit self, options: Options, laid: Size) {
   Option { piece, anchor, offsets } = options.all[laid]
-  var undo = Undo { closed_before: @closed.size, counts: none }
+  closed_before = @closed.size
   for offset in offsets {
     @is_covered[anchor + offset] = true
     @close(options.by_square[anchor + offset])
@@ -210,13 +217,15 @@ fn State.lay(edit self, options: Options, laid: Size) {
   }
 
   if not @is_required[piece] { @spare_area -= offsets.size }
-  closed = @closed[undo.closed_before..].sum(batch => Int(batch.bits.count_ones()))
-  if closed > @is_covered.size / 16 {
-    undo.counts = Counts { at_square: copy @open_at_square, for_piece: copy @open_for_piece }
+  closed = @closed[closed_before..].sum(batch => Int(batch.bits.count_ones()))
+  if closed > @is_covered.size / squares_per_closed_option {
+    saved = Counts { at_square: copy @open_at_square, for_piece: copy @open_for_piece }
+    @undo.push(Undo { closed_before, restore: :from_copy(saved) })
+    @recount_sweeping(options, closed_before)
+  } else {
+    @undo.push(Undo { closed_before, restore: :by_recounting })
+    @recount_locally(options, closed_before, -1)
   }
-
-  @recount(options, undo, -1)
-  @undo.push(undo)
 }
 
 fn State.take_up(edit self, options: Options, laid: Size) {
@@ -224,22 +233,24 @@ fn State.take_up(edit self, options: Options, laid: Size) {
   for offset in offsets { @is_covered[anchor + offset] = false }
   if edit @copies_left[piece] is some(left) { left += 1 }
   if not @is_required[piece] { @spare_area += offsets.size }
-  var undo = @undo.pop() else panic("a piece is laid")
-  if undo.counts.take() is some(counts) {
-    Counts { at_square, for_piece } = take counts
-    @open_at_square = at_square
-    @open_for_piece = for_piece
-    @is_stale.fill(true)
-  } else {
-    @recount(options, undo, 1)
+  undo = @undo.pop() else panic("a piece is laid")
+  Undo { closed_before, restore } = take undo
+  match take restore {
+    :by_recounting => @recount_locally(options, closed_before, 1)
+    :from_copy(counts) => {
+      Counts { at_square, for_piece } = take counts
+      @open_at_square = at_square
+      @open_for_piece = for_piece
+      @is_stale.fill(true)
+    }
   }
 
-  for batch in @closed[undo.closed_before..] { @open[batch.word] |= batch.bits }
-  @closed.truncate(undo.closed_before)
+  for batch in @closed[closed_before..] { @open[batch.word] |= batch.bits }
+  @closed.truncate(closed_before)
 }
 
 fn State.close(edit self, set: OptionSet) {
-  @work += set.size
+  @meter.add(set.size)
   for Batch { word, bits } in set.batches {
     closing = bits & @open[word]
     if closing == 0 { continue }
@@ -248,24 +259,40 @@ fn State.close(edit self, set: OptionSet) {
   }
 }
 
+// Counting an option is a visit to its piece's count, and a read and a write for each square.
+fn Option.visits_to_count(self) -> Int { 1 + 2 * @offsets.size }
+
+// Marking its blocks as stale is one write for each square.
+fn Option.visits_to_mark(self) -> Int { @offsets.size }
+
 // Changes the counts for the options that a step closed, which include the one that it laid, and
 // marks the blocks under them.
-fn State.recount(edit self, options: Options, undo: Undo, change: Int) {
-  // If it closed many, it's quicker to look at every square again.
-  are_many = undo.counts is not none
-  if are_many { @is_stale.fill(true) }
-  for at in undo.closed_before..@closed.size {
-    (copy @closed[at]).each_option(option => {
-      Option { piece, anchor, offsets } = options.all[option]
-      @open_for_piece[piece] += change
-      for offset in offsets { @open_at_square[anchor + offset] += change }
-      if are_many {
-        // This pays for taking the piece up too, which won't come here.
-        @work += 2 + 4 * offsets.size
-      } else {
-        @work += 1 + 3 * offsets.size
-        for offset in offsets { @is_stale[(anchor + offset) >> @block_bits] = true }
-      }
+fn State.recount_locally(edit self, options: Options, closed_before: Size, change: Int) {
+  for at in closed_before..@closed.size {
+    (copy @closed[at]).each_option(index => {
+      option = options.all[index]
+      @count(option, change)
+      for offset in option.offsets { @is_stale[(option.anchor + offset) >> @block_bits] = true }
+      @meter.add(option.visits_to_count() + option.visits_to_mark())
     })
   }
+}
+
+// Lowers the counts for the options that a sweeping step closed, and marks every block.
+fn State.recount_sweeping(edit self, options: Options, closed_before: Size) {
+  @is_stale.fill(true)
+  for at in closed_before..@closed.size {
+    (copy @closed[at]).each_option(index => {
+      option = options.all[index]
+      @count(option, -1)
+
+      // Taking the piece up won't count again, but is charged here as if it did.
+      @meter.add(2 * option.visits_to_count())
+    })
+  }
+}
+
+fn State.count(edit self, option: Option, change: Int) {
+  @open_for_piece[option.piece] += change
+  for offset in option.offsets { @open_at_square[option.anchor + offset] += change }
 }

@@ -77,10 +77,13 @@ test "a step stays quick on a huge board, whether the search goes forward or bac
   expect if has_tiling { ended is :found(_) } else { ended == :stopped(500_000) }
 }
 
-test "a search that runs out of work gives the steps that it took" (small: SmallPuzzle, work: u8) {
+test "a search that runs out of work gives the steps that it took" (
+  small: SmallPuzzle,
+  visits: u8,
+) {
   puzzle = small.puzzle()
   listed = placements.distinct(puzzle)
-  ended = find_tiling(puzzle, listed, Limit { steps: 100_000, work })
+  ended = find_tiling(puzzle, listed, Limit { steps: 100_000, visits })
   steps = if ended is :stopped(taken) { taken } else { 100_000 }
   expect find_tiling(puzzle, listed, Limit { steps }) == ended
 }
@@ -101,7 +104,7 @@ test "a limit on work bounds the wait however slow the steps are, and ends at a 
   listed = placements.distinct(puzzle)
   ended = tasks.isolated(
     limits: tasks.Limits { cpu: :total(10s), memory: 1 << 30 },
-    () => find_tiling(puzzle, listed, Limit { steps: Int.max_value(), work: 50_000_000 }),
+    () => find_tiling(puzzle, listed, Limit { steps: Int.max_value(), visits: 50_000_000 }),
   )
   expect ended == :stopped(steps)
 }
