@@ -3,8 +3,7 @@
 // It covers the board as evenly as it can with fractions of placements, by least squares, and
 // numbers each square by how far short it falls. At the best such cover no placement covers more
 // than zero, or more of it would be laid. So the numbering is valid, unless it's all zeros.
-import ./equations { System }
-import ./weighing { Counted }
+import ./unknowns { Inequalities }
 
 pub type Estimate {
   pub readonly values: List<F64>,  // One for each unknown.
@@ -17,43 +16,45 @@ pub type Estimate {
 // `ahead` is where momentum would take the amount, and `stride` is how far it's safe to move it.
 type Laid { amount: F64 = 0.0, ahead: F64 = 0.0, stride: F64 }
 
-pub fn Estimate.new(system: System, counted: [Counted]) -> Estimate {
-  first_square = counted.size
+pub fn Estimate.new(inequalities: Inequalities) -> Estimate {
+  Inequalities { unknowns, system } = inequalities
   var uses = List.filled(system.multiplicities.size, 0.0)
-  for unknowns in system.equations {
-    for unknown in unknowns { uses[unknown] += 1.0 }
+  for equation in system.equations {
+    for unknown in equation { uses[unknown] += 1.0 }
   }
 
   // A counted piece is in every one of its placements, and would otherwise outweigh the squares.
   // An "up to" piece may have none.
-  usual = uses[first_square..].sum() / F64(uses.size - first_square)
-  emphasis = List.filled_by(uses.size, at => if at < first_square {
-    usual / max(uses[at], 1.0)
-  } else {
-    1.0
+  square_uses = unknowns.for_squares(uses)
+  usual = square_uses.sum() / F64(square_uses.size)
+  emphasis = List.filled_by(uses.size, at => match unknowns.role(at) {
+    :square => 1.0
+    :exact_piece | :up_to_piece => usual / max(uses[at], 1.0)
   })
 
-  placements = system.equations.map(unknowns => Laid {
-    stride: 1.0 / unknowns.sum(unknown => uses[unknown] * emphasis[unknown]),
+  placements = system.equations.map(equation => Laid {
+    stride: 1.0 / equation.sum(unknown => uses[unknown] * emphasis[unknown]),
   })
 
-  optional = List.filled_by(counted.size, at => Size(at)).filter(at => not counted[at].is_exact)
+  optional =
+    List.filled_by(uses.size, at => Size(at)).filter(at => unknowns.role(at) is :up_to_piece)
   Estimate { values: List.filled(uses.size, 0.0), emphasis, placements, optional }
 }
 
 // Takes one step of gradient descent, with Nesterov's momentum.
-pub fn Estimate.improve(edit self, system: System) {
+pub fn Estimate.improve(edit self, inequalities: Inequalities) {
+  system = inequalities.system
   for at, multiplicity in system.multiplicities { @values[at] = F64(multiplicity) }
-  for at, unknowns in system.equations {
-    for unknown in unknowns { @values[unknown] -= @placements[at].ahead }
+  for at, equation in system.equations {
+    for unknown in equation { @values[unknown] -= @placements[at].ahead }
   }
 
   for at, emphasis in @emphasis { @values[at] *= emphasis }
   for at in @optional { @values[at] = min(@values[at], 0.0) }
   momentum = F64(@streak) / F64(@streak + 3)
   var progress = 0.0
-  for at, unknowns in system.equations {
-    covered = unknowns.sum(unknown => @values[unknown])
+  for at, equation in system.equations {
+    covered = equation.sum(unknown => @values[unknown])
     edit laid = @placements[at]
     amount = max(laid.ahead + laid.stride * covered, 0.0)
     progress += (amount - laid.ahead) * (amount - laid.amount)

@@ -1,14 +1,13 @@
 import ./placements
 import ./reader
 import ./samples { rectangle }
-import ./weighing
+import ./unknowns { Unknowns }
 
 fn settled(text: Str) -> Estimate {
   puzzle = reader.read(text)
-  counted = weighing.counted_pieces(puzzle)
-  system = weighing.equations_for(puzzle, placements.distinct(puzzle), counted)
-  var estimate = Estimate(system, counted)
-  for _ in 0..1000 { estimate.improve(system) }
+  inequalities = Inequalities(puzzle, placements.distinct(puzzle), Unknowns(puzzle, _ => true))
+  var estimate = Estimate(inequalities)
+  for _ in 0..1000 { estimate.improve(inequalities) }
   estimate
 }
 

@@ -1,7 +1,6 @@
 // Hunts for a numbering under which each piece covers at most so much.
 import big { Integer }
 import ./cover { Cover, Pile }
-import ./equations { System }
 import ./fractions
 import ./numbering { Numbering }
 import ./placements { Placement }
@@ -9,7 +8,7 @@ import ./puzzle { Puzzle }
 import ./rounding
 import ./simplex { Column, Entry, Program }
 import ./supply
-import ./weighing { Counted }
+import ./unknowns { Inequalities, Unknowns }
 import ./work { Budget }
 
 // Only a cover shows that there's no numbering. `not_found` rests on an estimate.
@@ -35,11 +34,11 @@ pub fn find_numbering(puzzle: Puzzle, placements: [Placement]) -> Outcome {
     return on_large_board(puzzle, placements, Budget(max_additions))
   }
 
-  counted = weighing.counted_pieces(puzzle)
-  system = weighing.equations_for(puzzle, placements, counted)
-  match simplex.solve(program_for(system, counted)) {
+  inequalities = Inequalities(puzzle, placements, Unknowns(puzzle, _ => true))
+  match simplex.solve(program_for(inequalities)) {
     :prices(prices) => {
-      weights = prices.chunks(2).map(pair => pair[0].sub(pair[1]))[counted.size..]
+      values = prices.chunks(2).map(pair => pair[0].sub(pair[1]))
+      weights = inequalities.unknowns.for_squares(values)
       :found(made_smaller(puzzle, placements, with_limits(puzzle, placements, weights)))
     }
     :unbounded(amounts) => :ruled_out(cover_from(placements, amounts))
@@ -86,12 +85,9 @@ fn by_area_bounds(puzzle: Puzzle, placements: [Placement]) -> Numbering? {
 
 fn by_rounding(puzzle: Puzzle, placements: [Placement], take budget: Budget) -> Outcome {
   // An "up to" count that's enough for the whole board rules nothing out, and could overflow a sum.
-  counted = weighing.counted_pieces(puzzle).filter(each => {
-    each.is_exact or supply.falls_short(puzzle, [puzzle.pieces[each.piece]])
-  })
-
-  system = weighing.equations_for(puzzle, placements, counted)
-  match rounding.find_weights(system, counted, budget) {
+  unknowns =
+    Unknowns(puzzle, piece => piece.supply is :exactly(_) or supply.falls_short(puzzle, [piece]))
+  match rounding.find_weights(Inequalities(puzzle, placements, unknowns), budget) {
     :found(weights) =>
       :found(with_limits(puzzle, placements, weights.map(n => Integer.from_int(n))))
     :not_found => :not_found
@@ -114,25 +110,26 @@ fn cover_from(placements: [Placement], amounts: [Integer]) -> Cover {
 //
 // An "up to" piece can't be used too little, so that row is left empty. Its price is then zero, and
 // the piece's limit isn't negative.
-fn program_for(system: System, counted: [Counted]) -> Program {
+fn program_for(inequalities: Inequalities) -> Program {
+  Inequalities { unknowns, system } = inequalities
   board = List.filled_by(
     system.multiplicities.size,
-    at => entries(counted, at, system.multiplicities[at]),
+    at => entries(unknowns, at, system.multiplicities[at]),
   )
-  columns = system.equations.map(unknowns => Column {
+  columns = system.equations.map(equation => Column {
     gain: 0,
-    entries: unknowns.flat_map(unknown => entries(counted, unknown, -1)),
+    entries: equation.flat_map(unknown => entries(unknowns, unknown, -1)),
   })
 
   Program {
     columns: columns + [Column { gain: 1, entries: board.flat_map(pair => pair) }],
-    limits: List.filled_by(2 * board.size, row => Size(Int(row / 2 >= counted.size))),
+    limits: List.filled_by(2 * board.size, row => Size(Int(unknowns.role(row / 2) is :square))),
   }
 }
 
-fn entries(counted: [Counted], unknown: Size, factor: Int) -> List<Entry> {
+fn entries(unknowns: Unknowns, unknown: Size, factor: Int) -> List<Entry> {
   too_much = Entry { row: 2 * unknown + 1, factor: -factor }
-  if counted.get(unknown) is some(piece) and not piece.is_exact { return [too_much] }
+  if unknowns.role(unknown) is :up_to_piece { return [too_much] }
   [Entry { row: 2 * unknown, factor }, too_much]
 }
 

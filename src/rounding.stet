@@ -1,16 +1,16 @@
 // Looks for an "at most" numbering with small numbers, by rounding ever better estimates.
 import ./equations { System }
 import ./estimate { Estimate }
-import ./weighing { Counted }
+import ./unknowns { Inequalities, Unknowns }
 import ./work { Budget }
 
 // `found` has a weight for each square.
 pub type Outcome = found(List<Int>) | not_found | gave_up
 
-// No equation's unknowns may add up to more than zero, and the weighted total has to be positive.
+// The inequalities, with what rounding needs to know about them.
 type Problem {
   system: read System,
-  counted: [Counted],
+  unknowns: read Unknowns,
   users: List<List<Size>>,  // The equations that each unknown is in.
   pass: Int,                // The additions that it takes to go through all of the equations once.
 }
@@ -21,15 +21,14 @@ const patience = 4
 // A wild estimate of a counted piece's limit is dropped, before it can overflow a sum.
 const max_value = 1 << 32
 
-// The unknowns before the squares are minus the limits of the counted pieces.
-pub fn find_weights(system: System, counted: [Counted], take budget: Budget) -> Outcome {
-  problem = Problem(system, counted)
-  var estimate = Estimate(system, counted), best: Outcome = :gave_up
+pub fn find_weights(inequalities: Inequalities, take budget: Budget) -> Outcome {
+  problem = Problem(inequalities)
+  var estimate = Estimate(inequalities), best: Outcome = :gave_up
   var ceiling = Int.max_value(), steps = 16, misses = 0
   while ceiling > 0 and (best is :gave_up or misses < patience) {
     for _ in 0..steps {
       budget.spend(2 * problem.pass) catch _ { return best }
-      estimate.improve(system)
+      estimate.improve(inequalities)
       if best is :gave_up and estimate.is_even() { return :not_found }
     }
 
@@ -49,18 +48,19 @@ pub fn find_weights(system: System, counted: [Counted], take budget: Budget) -> 
   best
 }
 
-fn Problem.new(system: System, counted: [Counted]) -> Problem {
+fn Problem.new(inequalities: Inequalities) -> Problem {
+  Inequalities { unknowns, system } = inequalities
   var users = List.filled(system.multiplicities.size, List<Size>())
-  for at, unknowns in system.equations {
-    for unknown in unknowns { users[unknown].push(at) }
+  for at, equation in system.equations {
+    for unknown in equation { users[unknown].push(at) }
   }
 
-  pass = users.size + system.equations.sum(unknowns => unknowns.size + 2)
-  Problem { system, counted, users, pass }
+  pass = users.size + system.equations.sum(equation => equation.size + 2)
+  Problem { system, unknowns, users, pass }
 }
 
 fn Problem.smallest_rounding(self, values: [F64], limit: Int, edit budget: Budget) -> List<Int>? {
-  largest = try values[@counted.size..].map(value => value.abs()).max()
+  largest = try @unknowns.for_squares(values).map(value => value.abs()).max()
   var bound = 1
   while bound <= limit {
     targets = values.map(value => value * F64(bound) / largest)
@@ -90,24 +90,25 @@ fn Problem.rounded(self, targets: [F64], bias: F64, bound: Int, edit budget: Bud
     draft.values.push(try (target + bias).floor().to_int(-max_value, max_value))
   }
 
-  draft.sums = @system.equations.map(unknowns => unknowns.sum(unknown => draft.values[unknown]))
-  for at, unknowns in @system.equations {
+  draft.sums = @system.equations.map(equation => equation.sum(unknown => draft.values[unknown]))
+  for at, equation in @system.equations {
     while draft.sums[at] > 0 {
-      can_fall =
-        unknowns.filter(unknown => unknown >= @counted.size and draft.values[unknown] > -bound)
+      can_fall = equation.filter(
+        unknown => @unknowns.role(unknown) is :square and draft.values[unknown] > -bound
+      )
       square = try can_fall.max_by(square => F64(draft.values[square]) - targets[square])
-      budget.spend(20 + 4 * unknowns.size + @users[square].size)
-      fall = min(draft.sums[at].ceil_div(unknowns.size), draft.values[square] + bound)
+      budget.spend(20 + 4 * equation.size + @users[square].size)
+      fall = min(draft.sums[at].ceil_div(equation.size), draft.values[square] + bound)
       draft.add(self, square, -fall)
     }
   }
 
   // The counted pieces come last, so that their limits leave room for the squares to rise.
   for unknown, users in reverse @users {
-    var room = match @counted.get(unknown) {
-      none => bound - draft.values[unknown]
-      some(piece) if piece.is_exact => max_value
-      some(_) => -draft.values[unknown]  // An "up to" piece's limit can't be negative.
+    var room = match @unknowns.role(unknown) {
+      :square => bound - draft.values[unknown]
+      :exact_piece => max_value
+      :up_to_piece => -draft.values[unknown]  // An "up to" piece's limit can't be negative.
     }
 
     for user in users { room = min(room, -draft.sums[user]) }
@@ -116,5 +117,5 @@ fn Problem.rounded(self, targets: [F64], bias: F64, bound: Int, edit budget: Bud
 
   var lead = 0
   for unknown, value in draft.values { lead += value * @system.multiplicities[unknown] }
-  if lead > 0 { copy draft.values[@counted.size..] } else { none }
+  if lead > 0 { copy @unknowns.for_squares(draft.values) } else { none }
 }

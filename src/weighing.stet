@@ -1,12 +1,13 @@
 // Looks for a numbering that rules out every tiling, and prefers one that's easy to read.
 import big { Integer }
-import ./equations { Shortened, System }
+import ./equations { Shortened }
 import ./exact { Remainders }
 import ./modular
 import ./numbering { Kind, Modulus, Numbering }
 import ./placements { Placement }
 import ./puzzle { Puzzle }
 import ./supply
+import ./unknowns { Unknowns }
 
 // Returns a numbering that needs no equations. One of these is preferred to any other.
 pub fn at_a_glance(puzzle: Puzzle, placements: [Placement]) -> Numbering? {
@@ -16,16 +17,18 @@ pub fn at_a_glance(puzzle: Puzzle, placements: [Placement]) -> Numbering? {
 pub fn by_solving(puzzle: Puzzle, placements: [Placement]) -> Numbering? {
   // It's simpler for every piece to cover zero, so the counts are a last resort. Copies that may be
   // left out have to cover zero, so "up to" counts are only any use if every copy is needed.
-  if by_equations(puzzle, placements, counted: []) is some(numbering) { return numbering }
-  counted = counted_pieces(puzzle)
-  required = counted.filter(each => each.is_exact)
-  if not required.is_empty() and by_equations(puzzle, placements, required) is some(numbering) {
-    return numbering
+  if by_equations(puzzle, placements, squares_only(puzzle)) is some(numbering) { return numbering }
+  if puzzle.pieces.any(piece => piece.supply is :exactly(_)) {
+    exact_counts = Unknowns(puzzle, piece => piece.supply is :exactly(_))
+    if by_equations(puzzle, placements, exact_counts) is some(numbering) { return numbering }
   }
 
-  if required.size == counted.size or not supply.needs_every_copy(puzzle) { return none }
-  by_equations(puzzle, placements, counted)
+  has_up_to = puzzle.pieces.any(piece => piece.supply is :up_to(_))
+  if not has_up_to or not supply.needs_every_copy(puzzle) { return none }
+  by_equations(puzzle, placements, Unknowns(puzzle, _ => true))
 }
+
+fn squares_only(puzzle: Puzzle) -> Unknowns { Unknowns(puzzle, _ => false) }
 
 // Numbers every square 1, modulo a number that divides the size of each piece with no exact count.
 fn by_area_remainder(puzzle: Puzzle) -> Numbering? {
@@ -60,63 +63,34 @@ fn by_unreached_square(puzzle: Puzzle, placements: [Placement]) -> Numbering? {
 
   unreached = try is_reached.find(false)
   values = List.filled_by(puzzle.board.size, at => Integer.from_int(Int(at == unreached)))
-  numbering_from(puzzle, counted: [], values, :exact)
+  numbering_from(puzzle, squares_only(puzzle), values, :exact)
 }
 
-// A piece whose share is solved for. Any other piece has to cover zero.
-pub data Counted { piece: Size, copies: Int, is_exact: Bool }
-
-pub fn counted_pieces(puzzle: Puzzle) -> List<Counted> {
-  var counted = List<Counted>()
-  for piece, details in puzzle.pieces {
-    copies = details.supply.count() else continue
-    counted.push(Counted { piece, copies, is_exact: details.supply is :exactly(_) })
-  }
-
-  counted
-}
-
-fn by_equations(puzzle: Puzzle, placements: [Placement], counted: [Counted]) -> Numbering? {
-  system = Shortened(equations_for(puzzle, placements, counted))
+fn by_equations(puzzle: Puzzle, placements: [Placement], unknowns: Unknowns) -> Numbering? {
+  system = Shortened(unknowns.equations(puzzle, placements))
   remainders = Remainders(system)
   var found: Numbering? = none
   if modular.solve(system) is some((modulus, solution)) {
     values = solution.map(value => Integer.from_int(value))
-    found = numbering_from(puzzle, counted, values, :modulo(modulus))
+    found = numbering_from(puzzle, unknowns, values, :modulo(modulus))
 
     // The one with fewer different weights is printed, and a tie goes to the exact one.
     rival = remainders.preview() else return found
-    if Set.of(solution[counted.size..]).size < Set.of(rival[counted.size..]).size { return found }
+    if Set.of(unknowns.for_squares(solution)).size < Set.of(unknowns.for_squares(rival)).size {
+      return found
+    }
   }
 
   values = remainders.solve() else return found
-  numbering = numbering_from(puzzle, counted, values, :exact)
+  numbering = numbering_from(puzzle, unknowns, values, :exact)
   if not numbering.excess(puzzle).negative { return numbering }
-  numbering_from(puzzle, counted, values.map(value => value.neg()), :exact)
+  numbering_from(puzzle, unknowns, values.map(value => value.neg()), :exact)
 }
 
-// The unknowns are minus the share of each counted piece, and then the weight of each square.
-// There's one equation for each placement, in order.
-pub fn equations_for(puzzle: Puzzle, placements: [Placement], counted: [Counted]) -> System {
-  equations = placements.map(placement => {
-    var unknowns = placement.positions(puzzle).map(position => Size(counted.size + position))
-    if counted.find_where(each => each.piece == placement.piece) is some(at) { unknowns.push(at) }
-    unknowns.sorted()
-  })
-
-  System {
-    equations,
-    multiplicities: counted.map(each => each.copies) + List.filled(puzzle.board.size, 1),
-  }
-}
-
-fn numbering_from(puzzle: Puzzle, counted: [Counted], values: [Integer], kind: Kind) -> Numbering {
-  shares = List.filled(puzzle.pieces.size, Integer.from_int(0))
-  var numbering = Numbering { weights: Map(), shares, kind }
-  for at, each in counted {
-    numbering.shares[each.piece] = numbering.reduce(values[at].neg())
-  }
-
-  for at, square in puzzle.board.keys() { numbering.weights[square] = values[counted.size + at] }
+fn numbering_from(puzzle: Puzzle, unknowns: Unknowns, values: [Integer], kind: Kind) -> Numbering {
+  var numbering = Numbering { weights: Map(), shares: [], kind }
+  numbering.shares = unknowns.shares(puzzle, values).map(share => numbering.reduce(share))
+  weights = unknowns.for_squares(values)
+  for at, square in puzzle.board.keys() { numbering.weights[square] = weights[at] }
   numbering
 }

@@ -49,7 +49,7 @@ test "singling out a square gives the numbering that the equations would" (small
   puzzle = small.puzzle()
   listed = placements.distinct(puzzle)
   if by_unreached_square(puzzle, listed) is some(numbering) {
-    expect by_equations(puzzle, listed, counted: []) == numbering
+    expect by_equations(puzzle, listed, squares_only(puzzle)) == numbering
   }
 }
 
