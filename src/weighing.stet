@@ -66,22 +66,31 @@ fn by_unreached_square(puzzle: Puzzle, placements: [Placement]) -> Numbering? {
   numbering_from(puzzle, squares_only(puzzle), values, :exact)
 }
 
+// If there's both an exact numbering and a modular one, the one with fewer different weights is
+// printed, and a tie goes to the exact one.
 fn by_equations(puzzle: Puzzle, placements: [Placement], unknowns: Unknowns) -> Numbering? {
   system = Shortened(unknowns.equations(puzzle, placements))
   remainders = Remainders(system)
-  var found: Numbering? = none
-  if modular.solve(system) is some((modulus, solution)) {
-    values = solution.map(value => Integer.from_int(value))
-    found = numbering_from(puzzle, unknowns, values, :modulo(modulus))
-
-    // The one with fewer different weights is printed, and a tie goes to the exact one.
-    rival = remainders.preview() else return found
-    if Set.of(unknowns.for_squares(solution)).size < Set.of(unknowns.for_squares(rival)).size {
-      return found
-    }
+  (modulus, solution) =
+    modular.solve(system) else return exact_numbering(puzzle, unknowns, remainders)
+  if is_exact_as_plain(unknowns, remainders, solution)
+      and exact_numbering(puzzle, unknowns, remainders) is some(numbering) {
+    return numbering
   }
 
-  values = remainders.solve() else return found
+  numbering_from(puzzle, unknowns, solution.map(value => Integer.from_int(value)), :modulo(modulus))
+}
+
+// Says whether there's an exact solution with no more different weights than a modular one has. It
+// goes by a preview, since solving exactly can take minutes, and is wasted if that solution loses.
+fn is_exact_as_plain(unknowns: Unknowns, remainders: Remainders, modular_values: [Int]) -> Bool {
+  preview = remainders.preview() else return false
+  Set.of(unknowns.for_squares(preview)).size <= Set.of(unknowns.for_squares(modular_values)).size
+}
+
+// The sign is chosen so that the board totals more than the pieces.
+fn exact_numbering(puzzle: Puzzle, unknowns: Unknowns, remainders: Remainders) -> Numbering? {
+  values = try remainders.solve()
   numbering = numbering_from(puzzle, unknowns, values, :exact)
   if not numbering.excess(puzzle).negative { return numbering }
   numbering_from(puzzle, unknowns, values.map(value => value.neg()), :exact)
