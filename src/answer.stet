@@ -9,9 +9,7 @@ import ./search { Limit }
 import ./tiling { is_tiling }
 import ./weighing
 
-pub type SearchEnd = exhausted | stopped(Int)  // This has the steps that were taken.
-pub type HuntEnd = not_found | gave_up
-pub type Answer = impossible(Numbering) | tiled(List<Placement>) | unknown(SearchEnd, HuntEnd)
+pub type Answer = impossible(Numbering) | tiled(List<Placement>) | unknown(search.Miss, hunt.Miss)
 
 // If a piece has this many squares, a search comes before the equations. It may make this many
 // visits for each square of each placement, which takes about as long as listing and checking them.
@@ -59,10 +57,9 @@ pub fn solve(puzzle: Puzzle, limit: Limit) -> Answer {
   if weighing.at_a_glance(puzzle, listed) is some(found) { return impossible(puzzle, found) }
   if early_tiling(puzzle, listed, limit) is some(tiles) { return tiled(puzzle, tiles) }
   if weighing.by_solving(puzzle, listed) is some(found) { return impossible(puzzle, found) }
-  search_end: SearchEnd = match search.find_tiling(puzzle, listed, limit) {
+  search_miss = match search.find_tiling(puzzle, listed, limit) {
     :found(tiles) => return tiled(puzzle, tiles)
-    :exhausted => :exhausted
-    :stopped(steps) => :stopped(steps)
+    :missed(why) => why
   }
 
   // The hunt comes last, so that no other answer waits for it.
@@ -76,10 +73,9 @@ pub fn solve(puzzle: Puzzle, limit: Limit) -> Answer {
         rules_out_at_most(puzzle, layers, other)
       }
 
-      :unknown(search_end, :not_found)
+      :unknown(search_miss, :not_found)
     }
-    :not_found => :unknown(search_end, :not_found)
-    :gave_up => :unknown(search_end, :gave_up)
+    :missed(why) => :unknown(search_miss, why)
   }
 }
 

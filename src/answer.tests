@@ -66,6 +66,7 @@ test "the answer agrees with trying everything" (small: SmallPuzzle) {
   match answer_to(small.text(), max_steps: 1_000_000) {
     :tiled(_) => expect can_tile
     :impossible(_) => expect not can_tile
-    :unknown(end, hunt_end) => expect end == :exhausted and hunt_end == :not_found and not can_tile
+    :unknown(search_miss, hunt_miss) =>
+      expect search_miss == :exhausted and hunt_miss == :not_found and not can_tile
   }
 }

@@ -11,8 +11,9 @@ import ./supply
 import ./unknowns { Inequalities, Unknowns }
 import ./work { Budget }
 
-// Only a cover shows that there's no numbering. `not_found` rests on an estimate.
-pub type Outcome = found(Numbering) | ruled_out(Cover) | not_found | gave_up
+// Only a cover shows that there's no numbering. A miss rests on an estimate at best.
+pub type Outcome = found(Numbering) | ruled_out(Cover) | missed(Miss)
+pub type Miss = rounding.Miss
 
 // On a board of up to this many squares, the hunt is exact, and never gives up.
 const small_board = 150
@@ -65,7 +66,9 @@ fn on_large_board(puzzle: Puzzle, placements: [Placement], take budget: Budget) 
   // Setting up, and checking and printing a proof, all go through each piece in up to eight poses
   // on every square. On a huge board, that alone would take too long.
   for piece in puzzle.pieces {
-    budget.spend(1000 * puzzle.board.size * (piece.shape.size + 1)) catch _ { return :gave_up }
+    budget.spend(1000 * puzzle.board.size * (piece.shape.size + 1)) catch _ {
+      return :missed(:gave_up)
+    }
   }
 
   by_rounding(puzzle, placements, budget)
@@ -90,8 +93,7 @@ fn by_rounding(puzzle: Puzzle, placements: [Placement], take budget: Budget) -> 
   match rounding.find_weights(Inequalities(puzzle, placements, unknowns), budget) {
     :found(weights) =>
       :found(with_limits(puzzle, placements, weights.map(n => Integer.from_int(n))))
-    :not_found => :not_found
-    :gave_up => :gave_up
+    :missed(why) => :missed(why)
   }
 }
 

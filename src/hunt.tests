@@ -94,7 +94,11 @@ test "on a large board too, an 'up to' count gives a proof just while it's too s
   // The squares leave a row and a column bare.
   copies = each(1, 24, 25, 168, Int.max_value())
   puzzle = reader.read(rectangle(13, 13) + "piece O\n##\n##\npiece dot x<={copies}\n#")
-  expect if copies < 25 { weights_for(puzzle) is not none } else { find(puzzle) == :not_found }
+  expect if copies < 25 {
+    weights_for(puzzle) is not none
+  } else {
+    find(puzzle) == :missed(:not_found)
+  }
 }
 
 test "a large board's proof isn't lost to an 'up to' piece that's no help" {
@@ -107,7 +111,7 @@ test "a large board's proof isn't lost to an 'up to' piece that's no help" {
 test "the hunt is exact on 150 squares, and an estimate on 151" {
   pieces = "piece domino\n##\npiece bar x1\n###\npiece dot\n#"
   expect find(reader.read(rectangle(1, 150) + pieces)) is :ruled_out(_)
-  expect find(reader.read(rectangle(1, 151) + pieces)) == :not_found
+  expect find(reader.read(rectangle(1, 151) + pieces)) == :missed(:not_found)
 }
 
 test "too many counted squares are proved by their area alone, on a large board too" {
@@ -142,7 +146,7 @@ test "with too little work the hunt gives up, and never says that there's nothin
   expect if is_enough {
     outcome is :found(found) and found.check(puzzle)
   } else {
-    outcome == :gave_up
+    outcome == :missed(:gave_up)
   }
 }
 
@@ -153,7 +157,7 @@ test "rounding finds a numbering just when the exact hunt does" (small: SmallPuz
   if find(puzzle) is :found(_) {
     expect outcome is :found(numbering) and numbering.check(puzzle)
   } else {
-    expect outcome == :not_found
+    expect outcome == :missed(:not_found)
   }
 }
 

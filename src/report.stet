@@ -1,11 +1,13 @@
 // Puts an answer into words.
 import big { Integer }
-import ./answer { Answer, HuntEnd, SearchEnd, is_right }
+import ./answer { Answer, is_right }
 import ./drawing { Tile }
+import ./hunt
 import ./modular
 import ./numbering { Numbering }
 import ./placements { Placement }
 import ./puzzle { Piece, Puzzle, Shape, Square }
+import ./search
 
 pub fn explain(puzzle: Puzzle, answer: Answer) -> Text {
   proved require is_right(puzzle, answer)
@@ -16,7 +18,7 @@ pub fn explain(puzzle: Puzzle, answer: Answer) -> Text {
   match answer {
     :impossible(numbering) => explain_proof(puzzle, numbering)
     :tiled(tiles) => explain_tiling(puzzle, tiles)
-    :unknown(search_end, hunt_end) => explain_unknown(search_end, hunt_end)
+    :unknown(search_miss, hunt_miss) => explain_unknown(search_miss, hunt_miss)
   }
 }
 
@@ -133,15 +135,15 @@ fn labels_for(pieces: [Piece]) -> List<Text> {
   List.filled_by(pieces.size, index => "{index + 1}")
 }
 
-fn explain_unknown(search_end: SearchEnd, hunt_end: HuntEnd) -> Text {
+fn explain_unknown(search_miss: search.Miss, hunt_miss: hunt.Miss) -> Text {
   claim result.starts_with("Unknown.")
 
-  hunt = match hunt_end {
+  hunt_line = match hunt_miss {
     :not_found => `No "at most" numbering was found either.`
     :gave_up => `The hunt for an "at most" numbering gave up, as the board is large.`
   }
 
-  search = match search_end {
+  search_line = match search_miss {
     :exhausted =>
       "The search ran out of things to try, but that's no reason that readers can check."
     :stopped(steps) =>
@@ -153,8 +155,8 @@ fn explain_unknown(search_end: SearchEnd, hunt_end: HuntEnd) -> Text {
     Unknown. Neither a proof nor a tiling was found.
 
     No numbering was found in fractions, or modulo a prime or a power of one up to {largest}.
-    {hunt}
-    {search}
+    {hunt_line}
+    {search_line}
 
     """
 }

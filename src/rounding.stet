@@ -5,7 +5,10 @@ import ./unknowns { Inequalities, Unknowns }
 import ./work { Budget }
 
 // `found` has a weight for each square.
-pub type Outcome = found(List<Int>) | not_found | gave_up
+pub type Outcome = found(List<Int>) | missed(Miss)
+
+// Why no numbering was found: there seems to be none, or the work ran out.
+pub type Miss = not_found | gave_up
 
 // The inequalities, with what rounding needs to know about them.
 type Problem {
@@ -23,13 +26,13 @@ const max_value = 1 << 32
 
 pub fn find_weights(inequalities: Inequalities, take budget: Budget) -> Outcome {
   problem = Problem(inequalities)
-  var estimate = Estimate(inequalities), best: Outcome = :gave_up
+  var estimate = Estimate(inequalities), best: Outcome = :missed(:gave_up)
   var ceiling = Int.max_value(), steps = 16, misses = 0
-  while ceiling > 0 and (best is :gave_up or misses < patience) {
+  while ceiling > 0 and (best is :missed(_) or misses < patience) {
     for _ in 0..steps {
       budget.spend(2 * problem.pass) catch _ { return best }
       estimate.improve(inequalities)
-      if best is :gave_up and estimate.is_even() { return :not_found }
+      if best is :missed(_) and estimate.is_even() { return :missed(:not_found) }
     }
 
     // A rough estimate isn't worth rounding finely.

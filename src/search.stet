@@ -7,8 +7,10 @@ import ./search/state { State }
 import ./supply
 import ./work { Meter }
 
-// `stopped` has the steps that were taken.
-pub type Outcome = found(List<Placement>) | exhausted | stopped(Int)
+pub type Outcome = found(List<Placement>) | missed(Miss)
+
+// Why no tiling was found. `stopped` has the steps that were taken.
+pub type Miss = exhausted | stopped(Int)
 
 // A step is laying one piece, whether or not it's taken up again. Some steps take a thousand times
 // as long as others, so only a limit on their work bounds the wait. src/work.stet defines a visit.
@@ -21,8 +23,8 @@ pub const default_limit = Limit { steps: 1_000_000, visits: 24_000_000_000 }
 type Choice { options: List<Size>, next: Size = 0 }
 
 pub fn find_tiling(puzzle: Puzzle, placements: [Placement], limit: Limit) -> Outcome {
-  spare_area = supply.spare_area(puzzle) else return :exhausted
-  if supply.falls_short(puzzle, puzzle.pieces) { return :exhausted }
+  spare_area = supply.spare_area(puzzle) else return :missed(:exhausted)
+  if supply.falls_short(puzzle, puzzle.pieces) { return :missed(:exhausted) }
   options = Options(puzzle, placements)
   var state = State(puzzle, options, spare_area), meter = Meter()
   var choices = List<Choice>(), steps = 0
@@ -32,8 +34,8 @@ pub fn find_tiling(puzzle: Puzzle, placements: [Placement], limit: Limit) -> Out
       choices.push(Choice { options: state.open.among(options.by_square[square], edit meter) })
     }
 
-    option = back_up(edit state, edit choices, options, edit meter) else return :exhausted
-    if steps >= limit.steps or meter.visits > limit.visits { return :stopped(steps) }
+    option = back_up(edit state, edit choices, options, edit meter) else return :missed(:exhausted)
+    if steps >= limit.steps or meter.visits > limit.visits { return :missed(:stopped(steps)) }
     steps += 1
     state.lay(options, option, edit meter)
   }
