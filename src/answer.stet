@@ -1,6 +1,6 @@
 // Settles a puzzle. The solver, the search and the hunt only propose answers, and the proved checks
 // decide.
-import ./cover { rules_out_at_most }
+import ./cover { Cover, rules_out_at_most }
 import ./hunt
 import ./numbering { Numbering, is_proof, rules_out_tilings }
 import ./placements { Placement }
@@ -32,20 +32,11 @@ pub spec fn has_no_at_most_proof(puzzle: Puzzle) -> Bool {
 }
 
 pub fn solve(puzzle: Puzzle, limit: Limit) -> Answer {
-  claim if result is :impossible(found) { is_proof(puzzle, found) }
+  claim is_right(puzzle, result)
+
+  // A proof is only worth having if the board really can't be tiled.
   claim if result is :impossible(_) {
     every tiles: List<Placement> { not is_tiling(puzzle, tiles) }
-  }
-
-  claim if result is :tiled(tiles) { is_tiling(puzzle, tiles) }
-
-  // A tiling never uses more copies of a piece than there are, whichever kind of count it has.
-  claim if result is :tiled(tiles) {
-    every index, piece in puzzle.pieces {
-      if piece.supply is :exactly(copies) | :up_to(copies) {
-        tiles.count(tile => tile.piece == index) <= copies
-      }
-    }
   }
 
   // On a board of up to 150 squares, no "at most" numbering is missed.
@@ -65,16 +56,7 @@ pub fn solve(puzzle: Puzzle, limit: Limit) -> Answer {
   // The hunt comes last, so that no other answer waits for it.
   match hunt.find_numbering(puzzle, listed) {
     :found(found) => impossible(puzzle, found)
-    :ruled_out(layers) => {
-      if not layers.check(puzzle) { panic("the hunt's piles aren't a cover") }
-      prove every other: Numbering {
-        if other.kind is :at_most { not is_proof(puzzle, other) }
-      } by {
-        rules_out_at_most(puzzle, layers, other)
-      }
-
-      :unknown(search_miss, :not_found)
-    }
+    :ruled_out(layers) => unknown_with_cover(puzzle, search_miss, layers)
     :missed(why) => :unknown(search_miss, why)
   }
 }
@@ -113,4 +95,18 @@ fn impossible(puzzle: Puzzle, take found: Numbering) -> Answer {
   }
 
   :impossible(found)
+}
+
+fn unknown_with_cover(puzzle: Puzzle, search_miss: search.Miss, layers: Cover) -> Answer {
+  claim result is :unknown(_, _)
+  claim has_no_at_most_proof(puzzle)
+
+  if not layers.check(puzzle) { panic("the hunt's piles aren't a cover") }
+  prove every other: Numbering {
+    if other.kind is :at_most { not is_proof(puzzle, other) }
+  } by {
+    rules_out_at_most(puzzle, layers, other)
+  }
+
+  :unknown(search_miss, :not_found)
 }

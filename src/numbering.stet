@@ -96,7 +96,8 @@ pub proof fn rules_out_tilings(puzzle: Puzzle, numbering: Numbering, tiles: [Pla
   }
 }
 
-// What a reader of an "at most" proof relies on, in plain comparisons.
+// What a reader of an "at most" proof relies on, in plain comparisons. No other proof needs
+// this. It's here to fail if `is_allowed`, `covers_its_share` or `is_proof` is ever weakened.
 pub proof fn keeps_to_its_limits(puzzle: Puzzle, numbering: Numbering, placement: Placement) {
   require is_proof(puzzle, numbering), numbering.kind is :at_most
   claim if is_legal(puzzle, placement) {

@@ -23,6 +23,17 @@ pub spec fn is_tiling(puzzle: Puzzle, tiles: [Placement]) -> Bool {
     })
 }
 
+// A tiling never uses more copies of a piece than there are, whichever kind of count it has. No
+// proof needs this. It's here to fail if `keeps_to` or `is_tiling` is ever weakened.
+pub proof fn never_exceeds_a_count(puzzle: Puzzle, tiles: [Placement]) {
+  require is_tiling(puzzle, tiles)
+  claim every index, piece in puzzle.pieces {
+    if piece.supply is :exactly(copies) | :up_to(copies) {
+      tiles.count(tile => tile.piece == index) <= copies
+    }
+  }
+}
+
 pub fn check(puzzle: Puzzle, tiles: [Placement]) -> Bool {
   claim result == is_tiling(puzzle, tiles)
 
