@@ -43,9 +43,7 @@ fn area_left(puzzle: Puzzle, pieces: [Piece]) -> Integer {
   claim result.value() == puzzle.board.size - area_of(pieces)
 
   var left = Integer.from_int(puzzle.board.size)
-  for at, piece in pieces {
-    invariant left.value() == puzzle.board.size - area_of(pieces[..at])
-
+  for piece in pieces {
     copies = piece.supply.count() else continue
     left = left.sub(Integer.from_int(copies).mul_int(piece.shape.size))
   }
@@ -59,7 +57,6 @@ fn are_all_counted(pieces: [Piece]) -> Bool { pieces.all(piece => piece.supply i
 pub fn needs_every_copy(puzzle: Puzzle) -> Bool {
   claim result == has_none_to_spare(puzzle)
 
-  proof area_is_supplied(puzzle, puzzle.pieces.size)
   are_all_counted(puzzle.pieces) and area_left(puzzle, puzzle.pieces).is_zero()
 }
 

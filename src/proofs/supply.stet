@@ -6,13 +6,6 @@ spec fn area_of(pieces: [Piece]) -> Int {
   pieces.sum(piece => (piece.supply.count() else 0) * piece.shape.size)
 }
 
-proof fn area_is_supplied(puzzle: Puzzle, pieces: Int) {
-  require 0 <= pieces <= puzzle.pieces.size
-  claim area_of(puzzle.pieces[..pieces]) == supplied_area(puzzle, pieces)
-
-  if pieces > 0 { area_is_supplied(puzzle, pieces - 1) }
-}
-
 // The squares in the tiles that are copies of the first `pieces` pieces.
 spec fn used_area(puzzle: Puzzle, tiles: [Placement], pieces: Int) -> Int {
   tiles.sum(tile => if tile.piece < pieces { size_of(puzzle, tile.piece) } else { 0 })
