@@ -1,7 +1,8 @@
 #!/usr/bin/env python3
-"""The built program reads real files, takes its options, and exits with the right codes."""
+"""The built program reads real files, exits with the right codes, and runs as README.md shows."""
 import os
 import pathlib
+import re
 
 from harness import expect, run
 
@@ -37,3 +38,12 @@ for name, text in [
     ("pentominoes", "Possible."),
 ]:
     check_command([f"{PROJECT}/examples/{name}.txt"], 0, text)
+
+readme = (PROJECT / "README.md").read_text(encoding="utf-8")
+puzzles = re.findall(r"This is (examples/\S+txt).*\n\n```text\n([^`]*)```", readme)
+answers = re.findall(r"\./wont-tile (examples/\S+)\n\n```text\n([^`]*)```", readme)
+assert puzzles and answers, "README.md shows no puzzle, or no answer"
+for path, shown in puzzles:
+    assert (PROJECT / path).read_text() == shown, f"README.md shows another {path}"
+for path, shown in answers:
+    assert run(path, [PROJECT / path]).stdout == shown, f"README.md has another answer to {path}"
