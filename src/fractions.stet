@@ -60,6 +60,10 @@ pub fn to_whole_numbers(fractions: [Fraction]) -> List<Integer> {
 // Divides the numbers, which can't all be zero, by their greatest common divisor.
 pub fn without_common_factor(numbers: [Integer]) -> List<Integer> {
   var common = Integer.from_int(0)
-  for number in numbers { common = gcd(common, number) }
+  for number in numbers {
+    common = gcd(common, number)
+    if common.to_int() == 1 { return numbers }
+  }
+
   numbers.map(number => divide(number, common))
 }

@@ -139,7 +139,8 @@ fn entries(unknowns: Unknowns, unknown: Size, factor: Int) -> List<Entry> {
 // For an "up to" piece, that includes the 0 that an unused copy covers.
 fn with_limits(puzzle: Puzzle, placements: [Placement], weights: [Integer]) -> Numbering {
   var numbering = Numbering { weights: Map(), shares: [], kind: :at_most }
-  for at, weight in fractions.without_common_factor(weights) {
+  numbering.weights.reserve(weights.size)
+  for at, weight in take fractions.without_common_factor(weights) {
     numbering.weights[puzzle.board.key_at(at)] = weight
   }
 
