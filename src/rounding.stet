@@ -106,7 +106,7 @@ fn Problem.rounded(self, targets: [F64], bias: F64, bound: Int, edit budget: Bud
     }
   }
 
-  // The counted pieces come last, so that their limits leave room for the squares to rise.
+  // In reverse the pieces come last, so that their limits leave room for the squares to rise.
   for unknown, users in reverse @users {
     var room = match @unknowns.role(unknown) {
       :square => bound - draft.values[unknown]

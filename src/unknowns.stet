@@ -3,6 +3,9 @@
 // First comes one for each counted piece whose share is solved for, and then one for the weight of
 // each square, in reading order. A piece's unknown is minus its share, so that a placement covers
 // its share just when its piece's and its squares' unknowns add up to zero.
+//
+// The solver and the rounding go through the unknowns by position, so another order would change
+// which numbering is printed.
 import big { Integer }
 import ./equations { System }
 import ./placements { Placement }
