@@ -137,8 +137,15 @@ test "fractions are tried with the counts, when no modulus will do" {
 
 // Checks that there's a valid numbering just when the model says so, and that a modulus that was
 // solved for without counts is the smallest.
-fn compare_with_model(puzzle: Puzzle) {
-  numbering = find(puzzle) else {
+fn compare_with_model(drawn: Puzzle) {
+  // Failing any other numbering, "up to" counts act as exact ones if every copy is needed.
+  puzzle = if model.needs_every_copy(drawn) and not has_any_numbering(drawn) {
+    model.replacing_up_to(drawn, copies => :exactly(copies))
+  } else {
+    drawn
+  }
+
+  numbering = find(drawn) else {
     for modulus in model.moduli + [model.huge_prime] {
       expect not model.has_numbering(puzzle, modulus)
     }
@@ -146,7 +153,7 @@ fn compare_with_model(puzzle: Puzzle) {
     return
   }
 
-  expect numbering.check(puzzle)
+  expect numbering.check(drawn)
   expect model.has_numbering(puzzle, numbering.modulus() else model.huge_prime)
   if by_area_remainder(puzzle) is none and puzzle.pieces.all(piece => model.required(piece) == 0) {
     smaller = model.moduli.filter(modulus => modulus < (numbering.modulus() else 0))
@@ -158,6 +165,13 @@ test "a numbering is valid, and is found whenever elimination says there's one" 
   small: SmallPuzzle,
 ) {
   compare_with_model(small.puzzle())
+}
+
+test "elimination agrees about a numbering that needs every copy" {
+  pieces = "piece A x<=2 no-flips\n#.#\npiece B x<=3 no-flips\n#\n#"
+  puzzle = reader.read("board\n#.##\n####\n###.\n" + pieces)
+  expect find(puzzle)?.relies_on_every_copy(puzzle) == true
+  compare_with_model(puzzle)
 }
 
 test "elimination agrees about each pentomino, on boards whose area is right" {
